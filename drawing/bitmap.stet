@@ -1,0 +1,52 @@
+// Coverage bitmaps, and the rectangles that most glyphs are made of.
+
+// The coverage of a pixel that has no ink, and of one that's all ink.
+pub const blank: u8 = 0
+pub const solid: u8 = 255
+
+// The pixels from start up to, but not including, end. It's empty unless start is less than end.
+pub data Span { start: Size, end: Size }
+
+pub fn Span.has(self, at: Int) -> Bool { @start <= at < @end }
+
+pub data Rect { x: Span, y: Span }
+
+pub fn Rect.has(self, x: Int, y: Int) -> Bool { @x.has(x) and @y.has(y) }
+
+// One byte of coverage for each pixel, row by row from the top left, with no padding.
+pub data Bitmap { width: Size, height: Size, pixels: List<u8> } where pixels.size == width * height
+
+// Returns a bitmap with no ink.
+pub fn Bitmap.new(width: Size, height: Size) -> Bitmap {
+  Bitmap { width, height, pixels: List.filled(width * height, blank) }
+}
+
+pub fn Bitmap.at(self, x: Int, y: Int) -> u8 {
+  require 0 <= x < @width, 0 <= y < @height
+
+  @pixels[y * @width + x]
+}
+
+// Shows each row as a line of text: "." is blank, "#" is solid, and "+" is anything between.
+pub fn Bitmap.sketch(self) -> Text {
+  var text = ""
+  for y in 0..@height {
+    if y > 0 { text.push('\n') }
+    for x in 0..@width {
+      coverage = @at(x, y)
+      text.push(if coverage == blank { '.' } else if coverage == solid { '#' } else { '+' })
+    }
+  }
+
+  text
+}
+
+pub fn fill(edit bitmap: Bitmap, area: Rect, coverage: u8) {
+  require area.x.end <= bitmap.width, area.y.end <= bitmap.height
+
+  if area.x.start >= area.x.end { return }
+  for y in area.y.start..area.y.end {
+    row = y * bitmap.width
+    bitmap.pixels[row + area.x.start..row + area.x.end].fill(coverage)
+  }
+}
