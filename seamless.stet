@@ -4,9 +4,17 @@
 pub module
 
 import ./drawing/bitmap
-import ./drawing/cell
+import ./drawing/cell as cells
+import ./drawing/glyph as glyphs
+import ./drawing/lines
 
 pub type Bitmap = bitmap.Bitmap
-pub type Pixels = cell.Pixels
-pub type Cell = cell.Cell
-pub type Line = cell.Line
+pub type Pixels = cells.Pixels
+pub type Cell = cells.Cell
+pub type Line = cells.Line
+pub type Glyph = glyphs.Glyph
+pub type Arm = lines.Arm
+pub type Arms = lines.Arms
+
+// Returns a glyph's coverage, in a bitmap the size of the cell.
+pub fn draw(cell: Cell, glyph: Glyph) -> Bitmap { glyphs.draw(cell, glyph) }

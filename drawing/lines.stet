@@ -1,0 +1,121 @@
+// Box borders: up to four arms that run from the middle of each edge to a junction.
+//
+// Each stroke of an arm is one rectangle. Its place across the arm comes from the cell alone, and
+// the other arms only decide where it stops.
+
+import ./bitmap { Bitmap, Rect, Span, fill, solid }
+import ./cell { Cell, Line, Pixels, band, strokes }
+
+pub type Arm = absent | light | heavy | double
+
+pub table Arm.line(self) -> Line? {
+  :absent => none
+  :light  => :light
+  :heavy  => :heavy
+  :double => :double
+}
+
+pub data Arms { left: Arm = :absent, right: Arm = :absent, up: Arm = :absent, down: Arm = :absent }
+
+// `is_first` marks the sides at which x or y is 0.
+pub table Side | is_horizontal: Bool | is_first: Bool {
+  left         | true                | true
+  right        | true                | false
+  up           | false               | true
+  down         | false               | false
+}
+
+// The junction as one arm sees it, so that the same rules serve all four sides. `before` and
+// `after` are the arms that cross it: up and down for a horizontal arm, and left and right
+// otherwise.
+data Approach { side: Side, own: Arm, opposite: Arm, before: Arm, after: Arm }
+
+fn approach_from(side: Side, arms: Arms) -> Approach {
+  Arms { left, right, up, down } = arms
+  match side {
+    :left => Approach { side, own: left, opposite: right, before: up, after: down }
+    :right => Approach { side, own: right, opposite: left, before: up, after: down }
+    :up => Approach { side, own: up, opposite: down, before: left, after: right }
+    :down => Approach { side, own: down, opposite: up, before: left, after: right }
+  }
+}
+
+pub fn draw(cell: Cell, arms: Arms) -> Bitmap {
+  var bitmap = Bitmap.new(cell.width, cell.height)
+  for side in Side.all {
+    (first, second) = arm_rects(cell, approach_from(side, arms)) else continue
+    fill(edit bitmap, first, solid)
+    if second != first { fill(edit bitmap, second, solid) }
+  }
+
+  bitmap
+}
+
+// The arm's strokes, which are both the same unless it's double.
+fn arm_rects(cell: Cell, approach: Approach) -> (Rect, Rect)? {
+  side = approach.side
+  line = cell.drawn_as(try approach.own.line())
+  (first, second) = strokes(cell, line, side.breadth(cell))
+
+  // A double arm's stroke turns into the nearer stroke of a double arm beside it. Otherwise it runs
+  // on to the far side of the junction, which closes a corner.
+  (first_stops_short, second_stops_short) = if line is :double {
+    (is_double(cell, approach.before), is_double(cell, approach.after))
+  } else {
+    is_blocked = faces_wall(cell, approach)
+    (is_blocked, is_blocked)
+  }
+
+  (
+    side.rect(reach(cell, approach, first_stops_short), first),
+    side.rect(reach(cell, approach, second_stops_short), second),
+  )
+}
+
+// Whether a single arm ends on the outside of a double line, as in ╢, and so leaves its channel
+// open. That takes two double arms that join. A single line that goes on, as in ╫, crosses them.
+fn faces_wall(cell: Cell, approach: Approach) -> Bool {
+  before = is_double(cell, approach.before)
+  after = is_double(cell, approach.after)
+  if is_double(cell, approach.opposite) { return before or after }
+  before and after and approach.opposite is :absent
+}
+
+// How far a stroke runs from its edge: over the junction, or just over the nearer stroke of the
+// double line that crosses it.
+fn reach(cell: Cell, approach: Approach, stops_short: Bool) -> Span {
+  length = approach.side.length(cell)
+  (first, second) = strokes(cell, :double, length)
+  whole = junction(cell, approach)
+  if approach.side.is_first {
+    Span { start: 0, end: if stops_short { first.end } else { whole.end } }
+  } else {
+    Span { start: if stops_short { second.start } else { whole.start }, end: length }
+  }
+}
+
+// The part of an arm's length that the thickest crossing arm takes up. With none, it's where a
+// light one would be, so that opposite arms still overlap.
+fn junction(cell: Cell, approach: Approach) -> Span {
+  before = approach.before.line() else :light
+  after = approach.after.line() else :light
+  thickest = if cell.thickness(before) >= cell.thickness(after) { before } else { after }
+  band(cell, thickest, approach.side.length(cell))
+}
+
+fn is_double(cell: Cell, arm: Arm) -> Bool {
+  arm.line() is some(line) and cell.drawn_as(line) is :double
+}
+
+// The cell's size along an arm on this side, and across it.
+fn Side.length(self, cell: Cell) -> Pixels {
+  if @is_horizontal { cell.width } else { cell.height }
+}
+
+fn Side.breadth(self, cell: Cell) -> Pixels {
+  if @is_horizontal { cell.height } else { cell.width }
+}
+
+fn Side.rect(self, along: Span, across: Span) -> Rect {
+  if @is_horizontal { Rect { x: along, y: across } } else { Rect { x: across, y: along } }
+}

@@ -1,0 +1,43 @@
+import seamless { Bitmap, Cell }
+
+// Generated sizes are kept small, since a test looks at every pixel. Strokes can be too thick to
+// fit.
+pub type Length = Int where 1 <= it <= 40
+pub type Stroke = Int where 1 <= it <= 12
+pub data Sizes { width: Length, height: Length, stroke: Stroke? }
+
+pub fn Sizes.cell(self) -> Cell {
+  if @stroke is some(stroke) { Cell(@width, @height, stroke) } else { Cell(@width, @height) }
+}
+
+pub fn row_of(bitmap: Bitmap, y: Int) -> List<u8> {
+  List.filled_by(bitmap.width, x => bitmap.at(x, y))
+}
+
+pub fn column_of(bitmap: Bitmap, x: Int) -> List<u8> {
+  List.filled_by(bitmap.height, y => bitmap.at(x, y))
+}
+
+// Sketches the bitmaps in a row, with a space between each two.
+pub fn side_by_side(bitmaps: [Bitmap]) -> Text {
+  sketches = bitmaps.map(bitmap => bitmap.sketch())
+  rows = List.filled_by(bitmaps[0].height, y => sketches.map(sketch => sketch.lines()[y]).join(" "))
+  rows.join("\n")
+}
+
+// Counts the separate regions of pixels that pass a test. Touching at a corner doesn't join two.
+pub fn count_regions(bitmap: Bitmap, belongs: fn(u8) -> Bool) -> Int {
+  var is_left = bitmap.pixels.map(coverage => belongs(coverage)), count = 0
+  while is_left.find(true) is some(first) {
+    count += 1
+    var stack: List<(Int, Int)> = [(first % bitmap.width, first / bitmap.width)]
+    while stack.pop() is some((x, y)) {
+      if 0 <= x < bitmap.width and 0 <= y < bitmap.height and is_left[y * bitmap.width + x] {
+        is_left[y * bitmap.width + x] = false
+        stack.extend([(x - 1, y), (x + 1, y), (x, y - 1), (x, y + 1)])
+      }
+    }
+  }
+
+  count
+}
