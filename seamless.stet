@@ -5,6 +5,7 @@ pub module
 
 import ./drawing/bitmap
 import ./drawing/cell as cells
+import ./drawing/dashes
 import ./drawing/glyph as glyphs
 import ./drawing/lines
 
@@ -14,6 +15,7 @@ pub type Cell = cells.Cell
 pub type Line = cells.Line
 pub type Glyph = glyphs.Glyph
 pub type Arm = lines.Arm
+pub type DashCount = dashes.DashCount
 pub type Arms = lines.Arms
 
 // Returns a glyph's coverage, in a bitmap the size of the cell.

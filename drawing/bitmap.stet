@@ -9,6 +9,10 @@ pub data Span { start: Size, end: Size }
 
 pub fn Span.has(self, at: Int) -> Bool { @start <= at < @end }
 
+pub fn Span.overlap(self, other: Span) -> Span {
+  Span { start: max(@start, other.start), end: min(@end, other.end) }
+}
+
 pub data Rect { x: Span, y: Span }
 
 pub fn Rect.has(self, x: Int, y: Int) -> Bool { @x.has(x) and @y.has(y) }

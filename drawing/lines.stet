@@ -3,16 +3,21 @@
 // Each stroke of an arm is one rectangle. Its place across the arm comes from the cell alone, and
 // the other arms only decide where it stops.
 
-import ./bitmap { Bitmap, Rect, Span, fill, solid }
+import ./bitmap { Bitmap, Rect, Span, blank, fill, solid }
 import ./cell { Cell, Line, Pixels, band, strokes }
+import ./dashes { DashCount, gap, gap_count }
 
-pub type Arm = absent | light | heavy | double
+pub type Arm = absent | light | heavy | double | dashed(Line, DashCount)
 
-pub table Arm.line(self) -> Line? {
-  :absent => none
-  :light  => :light
-  :heavy  => :heavy
-  :double => :double
+// The kind of line that an arm is, whether or not it's dashed.
+pub fn Arm.line(self) -> Line? {
+  match self {
+    :absent => none
+    :light => :light
+    :heavy => :heavy
+    :double => :double
+    :dashed(line, _) => line
+  }
 }
 
 pub data Arms { left: Arm = :absent, right: Arm = :absent, up: Arm = :absent, down: Arm = :absent }
@@ -42,13 +47,45 @@ fn approach_from(side: Side, arms: Arms) -> Approach {
 
 pub fn draw(cell: Cell, arms: Arms) -> Bitmap {
   var bitmap = Bitmap.new(cell.width, cell.height)
-  for side in Side.all {
-    (first, second) = arm_rects(cell, approach_from(side, arms)) else continue
-    fill(edit bitmap, first, solid)
-    if second != first { fill(edit bitmap, second, solid) }
+  for side in Side.all { draw_arm(edit bitmap, cell, approach_from(side, arms)) }
+
+  // Gaps are cut afterward, since the two halves of a straight line overlap.
+  for side in Side.all { cut_gaps(edit bitmap, cell, approach_from(side, arms)) }
+  bitmap
+}
+
+fn draw_arm(edit bitmap: Bitmap, cell: Cell, approach: Approach) {
+  (first, second) = arm_rects(cell, approach) else return
+  fill(edit bitmap, first, solid)
+  if second != first { fill(edit bitmap, second, solid) }
+}
+
+fn cut_gaps(edit bitmap: Bitmap, cell: Cell, approach: Approach) {
+  :dashed(line, dashes) = approach.own else return
+  side = approach.side
+  length = side.length(cell)
+  across = band(cell, line, side.breadth(cell))
+  allowed = dashed_part(cell, approach)
+  for index in 0..gap_count(length, dashes) {
+    fill(edit bitmap, side.rect(gap(length, dashes, index).overlap(allowed), across), blank)
+  }
+}
+
+// A junction stays solid, or a dashed corner could lose its point. A straight line has no junction.
+fn dashed_part(cell: Cell, approach: Approach) -> Span {
+  length = approach.side.length(cell)
+  if approach.opposite == approach.own
+      and approach.before is :absent
+      and approach.after is :absent {
+    return Span { start: 0, end: length }
   }
 
-  bitmap
+  kept = junction(cell, approach)
+  if approach.side.is_first {
+    Span { start: 0, end: kept.start }
+  } else {
+    Span { start: kept.end, end: length }
+  }
 }
 
 // The arm's strokes, which are both the same unless it's double.

@@ -1,0 +1,73 @@
+import seamless { Arm, Arms, Cell, DashCount, Line, draw }
+import ./helpers { Sizes, column_of, row_of, side_by_side }
+
+fn dashed_row(width: Int, count: DashCount) -> Text {
+  arm = Arm.dashed(:light, count)
+  draw(Cell(width, 1), :lines(Arms { left: arm, right: arm })).sketch()
+}
+
+test dashed_row {
+  2, 2  => "##"
+  3, 4  => "#.#"
+  8, 2  => "##.###.#"
+  8, 3  => "#.##.#.#"
+  8, 4  => "#.##.#.#"
+  9, 4  => "#.#.#.#.#"
+  18, 3 => "##..####..####..##"
+}
+
+test "a run of dashed cells keeps one rhythm" {
+  count = each(2..=4)
+  for width in 2 * count + 1..=100 {
+    row = dashed_row(width, count)
+    runs = (row + row).bytes.chunks_by(pixel => pixel)
+
+    // The first and last runs are the halves of dashes that go on into other cells.
+    whole = runs[1..runs.size - 1]
+    gaps = whole.filter(run => run[0] == '.').map(run => run.size)
+    dashes = whole.filter(run => run[0] == '#').map(run => run.size)
+    expect gaps.size == 2 * count and gaps.min() == gaps.max()
+    shortest = try dashes.min()
+    expect shortest >= gaps[0] and dashes.all(dash => dash <= shortest + 1)
+  }
+}
+
+test "a vertical dashed line is a horizontal one, turned" (
+  sizes: Sizes,
+  line: Line,
+  count: DashCount,
+) {
+  arm = Arm.dashed(line, count)
+  across = draw(sizes.cell(), :lines(Arms { left: arm, right: arm }))
+  turned = Sizes { ..sizes, width: sizes.height, height: sizes.width }
+  down = draw(turned.cell(), :lines(Arms { up: arm, down: arm }))
+  for y in 0..sizes.height { expect row_of(across, y) == column_of(down, y) }
+}
+
+test "a junction stays solid, and so does a solid arm" {
+  light = Arm.dashed(:light, 3)
+  double = Arm.dashed(:double, 3)
+  glyphs = [
+    Arms { left: light, right: light },
+    Arms { right: light, down: light },
+    Arms { left: :heavy, right: light },
+    Arms { left: light, right: light, up: :heavy, down: :heavy },
+    Arms { left: double, right: double, down: :double },
+  ]
+
+  expect side_by_side(glyphs.map(arms => draw(Cell(9, 7), :lines(arms)))) == """
+    ......... ......... ......... ...###... .........
+    ......... ......... ......... ...###... .........
+    ......... ......... #####.... ...###... #.#####.#
+    #.##.##.# ....###.# #######.# #.#####.# .........
+    ......... ....#.... #####.... ...###... #.##.##.#
+    ......... ......... ......... ...###... ...#.#...
+    ......... ....#.... ......... ...###... ...#.#...
+    """
+}
+
+test "a dashed double line falls back with the solid ones" (count: DashCount) {
+  cell = each(Cell(4, 20), Cell(20, 4))
+  expect draw(cell, :lines(Arms { left: :dashed(:double, count), up: :dashed(:double, count) }))
+    == draw(cell, :lines(Arms { left: :dashed(:light, count), up: :dashed(:light, count) }))
+}
