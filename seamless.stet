@@ -3,6 +3,7 @@
 
 pub module
 
+import ./drawing/arcs
 import ./drawing/bitmap
 import ./drawing/cell as cells
 import ./drawing/dashes
@@ -17,6 +18,7 @@ pub type Glyph = glyphs.Glyph
 pub type Arm = lines.Arm
 pub type DashCount = dashes.DashCount
 pub type Arms = lines.Arms
+pub type Corner = arcs.Corner
 
 // Returns a glyph's coverage, in a bitmap the size of the cell.
 pub fn draw(cell: Cell, glyph: Glyph) -> Bitmap { glyphs.draw(cell, glyph) }

@@ -54,3 +54,12 @@ pub fn fill(edit bitmap: Bitmap, area: Rect, coverage: u8) {
     bitmap.pixels[row + area.x.start..row + area.x.end].fill(coverage)
   }
 }
+
+pub fn set(edit bitmap: Bitmap, x: Int, y: Int, coverage: u8) {
+  require 0 <= x < bitmap.width, 0 <= y < bitmap.height
+
+  bitmap.pixels[y * bitmap.width + x] = coverage
+}
+
+// The coverage of a pixel with this share of its area inked.
+pub fn coverage_of(share: F64) -> u8 { u8((share * 255.0 + 0.5).to_int_clamped(0, 255)) }

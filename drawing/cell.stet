@@ -33,6 +33,9 @@ pub fn Cell.new(width: Pixels, height: Pixels, stroke: Pixels? = none) -> Cell {
   Cell { width, height, light, heavy }
 }
 
+// Whether every line has a blank pixel on each side.
+pub fn Cell.has_margins(self) -> Bool { min(@width, @height) >= 3 }
+
 // Whether there's room for two strokes, the gap between them and a blank pixel on each side. One
 // answer serves both directions, or a box could have a double top and single sides.
 pub fn Cell.separates_doubles(self) -> Bool { 3 * @light + 2 <= min(@width, @height) }

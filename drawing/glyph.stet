@@ -1,13 +1,15 @@
 // Everything that the package can draw in a cell.
 
+import ./arcs { Corner }
 import ./bitmap { Bitmap }
-import ./cell { Cell }
+import ./cell { Cell, Line }
 import ./lines { Arms }
 
-pub type Glyph = lines(Arms)
+pub type Glyph = lines(Arms) | arc(Corner, Line)
 
 pub fn draw(cell: Cell, glyph: Glyph) -> Bitmap {
   match glyph {
     :lines(arms) => lines.draw(cell, arms)
+    :arc(corner, line) => arcs.draw(cell, corner, line)
   }
 }

@@ -1,0 +1,101 @@
+// Rounded corners: a quarter circle with a straight tail at each end.
+//
+// The curve stops at least a pixel short of the cell's edges. So an edge has only the tail, which
+// is the same whole pixels as any other arm.
+
+import ./bitmap { Bitmap, Rect, Span, coverage_of, fill, set, solid }
+import ./cell { Cell, Line, Pixels, band, strokes }
+import ./lines { Arm, Arms }
+
+// The corners of a box, which are ╭, ╮, ╰ and ╯.
+pub table Corner | goes_right: Bool | goes_down: Bool {
+  top_left       | true             | true
+  top_right      | false            | true
+  bottom_left    | true             | false
+  bottom_right   | false            | false
+}
+
+// The arms of the square corner that an arc stands in for.
+pub fn arms_of(corner: Corner, line: Line) -> Arms {
+  arm: Arm = match line {
+    :light => :light
+    :heavy => :heavy
+    :double => :double
+  }
+
+  Arms {
+    left: if corner.goes_right { :absent } else { arm },
+    right: if corner.goes_right { arm } else { :absent },
+    up: if corner.goes_down { :absent } else { arm },
+    down: if corner.goes_down { arm } else { :absent },
+  }
+}
+
+// How an arc is laid out along one axis. The circle's center is where the curve meets the tail.
+data Bend { curve: Span, tail: Span, center: Size }
+
+fn bend(across: Span, length: Pixels, inner_radius: Size, goes_forward: Bool) -> Bend {
+  if goes_forward {
+    center = across.end + inner_radius
+    Bend {
+      curve: Span { ..across, end: center },
+      tail: Span { start: center, end: length },
+      center,
+    }
+  } else {
+    center = across.start - inner_radius
+    Bend { curve: Span { ..across, start: center }, tail: Span { start: 0, end: center }, center }
+  }
+}
+
+pub fn draw(cell: Cell, corner: Corner, line: Line) -> Bitmap {
+  if not cell.has_margins() { return lines.draw(cell, arms_of(corner, line)) }
+
+  // All four corners get the same radius, which is the largest that leaves each of them its tails.
+  columns = band(cell, line, cell.width)
+  rows = band(cell, line, cell.height)
+  inner_radius = min(columns.start, rows.start) - 1
+  x = bend(columns, cell.width, inner_radius, corner.goes_right)
+  y = bend(rows, cell.height, inner_radius, corner.goes_down)
+
+  var bitmap = Bitmap.new(cell.width, cell.height)
+  (upper, lower) = strokes(cell, line, cell.height)
+  fill(edit bitmap, Rect { x: x.tail, y: upper }, solid)
+  fill(edit bitmap, Rect { x: x.tail, y: lower }, solid)
+  (left, right) = strokes(cell, line, cell.width)
+  fill(edit bitmap, Rect { x: left, y: y.tail }, solid)
+  fill(edit bitmap, Rect { x: right, y: y.tail }, solid)
+
+  inner = F64(inner_radius)
+  outer = inner + F64(cell.thickness(line))
+  stroke = F64(upper.end - upper.start)
+  draw_curve(edit bitmap, x, y, Rings { inner, outer, stroke })
+  bitmap
+}
+
+// Ink lies between two radii, apart from what's further than `stroke` from both of them, which is a
+// double line's gap.
+data Rings { inner: F64, outer: F64, stroke: F64 }
+
+fn draw_curve(edit bitmap: Bitmap, x: Bend, y: Bend, rings: Rings) {
+  for row in y.curve.start..y.curve.end {
+    dy = F64(row - y.center) + 0.5
+    for column in x.curve.start..x.curve.end {
+      dx = F64(column - x.center) + 0.5
+      radius = (dx * dx + dy * dy).sqrt()
+      gap = share_between(radius, rings.inner + rings.stroke, rings.outer - rings.stroke)
+      set(
+        edit bitmap,
+        column,
+        row,
+        coverage_of(share_between(radius, rings.inner, rings.outer) - gap),
+      )
+    }
+  }
+}
+
+// Roughly how much of a pixel at this radius lies between two circles. It takes the pixel to be one
+// unit deep, whichever way the circles cross it.
+fn share_between(radius: F64, low: F64, high: F64) -> F64 {
+  max(0.0, min(radius + 0.5, high) - max(radius - 0.5, low))
+}

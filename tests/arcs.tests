@@ -1,0 +1,78 @@
+import seamless { Arm, Arms, Cell, Corner, Line, draw }
+import ./helpers { Sizes, column_of, count_regions, row_of, side_by_side }
+
+test "╭ ╮ ╰ ╯ turn the right ways" {
+  expect side_by_side(Corner.all.map(corner => draw(Cell(7, 9), :arc(corner, :light)))) == """
+    ....... ....... ...#... ...#...
+    ....... ....... ...#... ...#...
+    ....... ....... ...++.. ..++...
+    ....... ....... ...+++. .+++...
+    ....++# #++.... ....++# #++....
+    ...+++. .+++... ....... .......
+    ...++.. ..++... ....... .......
+    ...#... ...#... ....... .......
+    ...#... ...#... ....... .......
+    """
+}
+
+fn square_corner(corner: Corner, line: Line) -> Arms {
+  arm = [Arm.light, :heavy, :double][Int(line)]
+  match corner {
+    :top_left => Arms { right: arm, down: arm }
+    :top_right => Arms { left: arm, down: arm }
+    :bottom_left => Arms { right: arm, up: arm }
+    :bottom_right => Arms { left: arm, up: arm }
+  }
+}
+
+test "an arc has the same edges as a square corner" (sizes: Sizes, corner: Corner, line: Line) {
+  round = draw(sizes.cell(), :arc(corner, line))
+  square = draw(sizes.cell(), :lines(square_corner(corner, line)))
+  for x in [0, sizes.width - 1] { expect column_of(round, x) == column_of(square, x) }
+  for y in [0, sizes.height - 1] { expect row_of(round, y) == row_of(square, y) }
+}
+
+test "an arc is one unbroken stroke, or two if it's double" {
+  corner = each(Corner.all)
+  line = each(Line.all)
+  stroke = each(1, 2)
+  for width in 1..=16 {
+    for height in [1, 2, 3, 4, 5, 8, 17] {
+      cell = Cell(width, height, stroke)
+      regions = count_regions(draw(cell, :arc(corner, line)), coverage => coverage >= 64)
+      if cell.drawn_as(line) is not :double {
+        expect regions == 1
+      } else if cell.light > 1 {
+        expect regions == 2
+      } else {
+        // A curved gap of one pixel can fall between two pixels, and leave both half inked.
+        expect 1 <= regions <= 2
+      }
+    }
+  }
+}
+
+test "a curve's coverage is close to its sampled area" {
+  // In this cell, each line's curve is centered on (20, 20), and has these inner and outer radii.
+  (line, rings) = each(
+    (Line.light, [(8.0, 11.0), (0.0, 0.0)]),
+    (Line.heavy, [(6.0, 13.0), (0.0, 0.0)]),
+    (Line.double, [(5.0, 8.0), (11.0, 14.0)]),
+  )
+
+  bitmap = draw(Cell(21, 21, 3), :arc(:top_left, line))
+  for y in 0..20 {
+    for x in 0..20 {
+      var inside = 0
+      for sample in 0..256 {
+        dx = F64(x - 20) + (F64(sample % 16) + 0.5) / 16.0
+        dy = F64(y - 20) + (F64(sample / 16) + 0.5) / 16.0
+        radius = (dx * dx + dy * dy).sqrt()
+        if rings.any(ring => ring.0 <= radius < ring.1) { inside += 1 }
+      }
+
+      // Taking a slanted pixel to be one unit deep is off by up to 5%, and sampling by 3%.
+      expect (Int(bitmap.at(x, y)) - inside).abs() <= 20
+    }
+  }
+}
