@@ -7,6 +7,7 @@ import ./drawing/arcs
 import ./drawing/bitmap
 import ./drawing/cell as cells
 import ./drawing/dashes
+import ./drawing/diagonals
 import ./drawing/glyph as glyphs
 import ./drawing/lines
 
@@ -19,6 +20,7 @@ pub type Arm = lines.Arm
 pub type DashCount = dashes.DashCount
 pub type Arms = lines.Arms
 pub type Corner = arcs.Corner
+pub type Diagonal = diagonals.Diagonal
 
 // Returns a glyph's coverage, in a bitmap the size of the cell.
 pub fn draw(cell: Cell, glyph: Glyph) -> Bitmap { glyphs.draw(cell, glyph) }

@@ -3,13 +3,15 @@
 import ./arcs { Corner }
 import ./bitmap { Bitmap }
 import ./cell { Cell, Line }
+import ./diagonals { Diagonal }
 import ./lines { Arms }
 
-pub type Glyph = lines(Arms) | arc(Corner, Line)
+pub type Glyph = lines(Arms) | arc(Corner, Line) | diagonal(Diagonal)
 
 pub fn draw(cell: Cell, glyph: Glyph) -> Bitmap {
   match glyph {
     :lines(arms) => lines.draw(cell, arms)
     :arc(corner, line) => arcs.draw(cell, corner, line)
+    :diagonal(diagonal) => diagonals.draw(cell, diagonal)
   }
 }

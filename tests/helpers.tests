@@ -41,3 +41,36 @@ pub fn count_regions(bitmap: Bitmap, belongs: fn(u8) -> Bool) -> Int {
 
   count
 }
+
+// The coverage of any pixel by the endless light line through (0, 0) and the cell's opposite
+// corner. It clips the pixel's square to each side of the line, and measures the polygon that's
+// left.
+pub fn falling_line_coverage(cell: Cell, x: Int, y: Int) -> F64 {
+  (width, height) = (F64(cell.width), F64(cell.height))
+  length = (width * width + height * height).sqrt()
+  var polygon = [(x, y), (x + 1, y), (x + 1, y + 1), (x, y + 1)].map(p => (F64(p.0), F64(p.1)))
+  for sign in [1.0, -1.0] {
+    depths = polygon.map(p => F64(cell.light) / 2.0 - sign * (height * p.0 - width * p.1) / length)
+    var clipped = List<(F64, F64)>()
+    for i, p in polygon {
+      next = (i + 1) % polygon.size
+      if depths[i] >= 0.0 { clipped.push(p) }
+      if (depths[i] >= 0.0) != (depths[next] >= 0.0) {
+        t = depths[i] / (depths[i] - depths[next])
+        clipped.push((p.0 + t * (polygon[next].0 - p.0), p.1 + t * (polygon[next].1 - p.1)))
+      }
+    }
+
+    polygon = clipped
+  }
+
+  var twice_area = 0.0
+  for i, p in polygon {
+    next = polygon[(i + 1) % polygon.size]
+    twice_area += p.0 * next.1 - next.0 * p.1
+  }
+
+  255.0 * twice_area.abs() / 2.0
+}
+
+pub fn is_rounded(coverage: u8, exact: F64) -> Bool { (F64(coverage) - exact).abs() < 0.501 }

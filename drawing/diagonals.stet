@@ -1,0 +1,67 @@
+// Light lines that run from one corner of the cell to the opposite one.
+
+import ./bitmap { Bitmap, coverage_of, set }
+import ./cell { Cell }
+
+// A rising line is like a slash, and a falling one like a backslash. A cross has both.
+pub table Diagonal | rises: Bool | falls: Bool {
+  rising           | true        | false
+  falling          | false       | true
+  cross            | true        | true
+}
+
+// The endless falling line through the corners (0, 0) and (width, height). Distances from it are
+// scaled by twice the cell's diagonal, which makes that of a pixel's center a whole number. So a
+// pixel's coverage repeats exactly from one cell to the next along the line.
+data Slope { width: F64, height: F64, half_thickness: F64 }
+
+fn slope_of(cell: Cell) -> Slope {
+  (width, height) = (F64(cell.width), F64(cell.height))
+  Slope {
+    width,
+    height,
+    half_thickness: F64(cell.light) * (width * width + height * height).sqrt(),
+  }
+}
+
+// The exact share of a pixel that the line covers. The pixel needn't be in the cell.
+fn Slope.coverage(self, x: Int, y: Int) -> u8 {
+  distance = (@height * F64(2 * x + 1) - @width * F64(2 * y + 1)).abs()
+  coverage_of(@share_below(@half_thickness - distance) - @share_below(-@half_thickness - distance))
+}
+
+// The share of a pixel on the near side of a parallel line, at this distance beyond its center. As
+// that line sweeps across, it cuts off a triangle, then a trapezoid, and then all but a triangle.
+fn Slope.share_below(self, distance: F64) -> F64 {
+  longer = max(@width, @height)
+  if distance.abs() <= (@width - @height).abs() { return 0.5 + distance / (2.0 * longer) }
+  depth = max(0.0, @width + @height - distance.abs())
+  triangle = depth * depth / (8.0 * @width * @height)
+  if distance < 0.0 { triangle } else { 1.0 - triangle }
+}
+
+// The line misses every pixel whose center is this far from it.
+fn Slope.reach(self) -> F64 { @half_thickness + @width + @height }
+
+pub fn draw(cell: Cell, diagonal: Diagonal) -> Bitmap {
+  var bitmap = Bitmap.new(cell.width, cell.height)
+  slope = slope_of(cell)
+  margin = slope.reach() / (2.0 * slope.height)
+  for y in 0..cell.height {
+    // Only the pixels near the line are visited.
+    center = (F64(y) + 0.5) * slope.width / slope.height
+    first = (center - margin).to_int_clamped(0, cell.width - 1)
+    last = (center + margin).to_int_clamped(0, cell.width - 1)
+    for x in first..=last {
+      coverage = slope.coverage(x, y)
+      if diagonal.falls { darken(edit bitmap, x, y, coverage) }
+      if diagonal.rises { darken(edit bitmap, cell.width - 1 - x, y, coverage) }
+    }
+  }
+
+  bitmap
+}
+
+fn darken(edit bitmap: Bitmap, x: Int, y: Int, coverage: u8) {
+  set(edit bitmap, x, y, max(bitmap.at(x, y), coverage))
+}
