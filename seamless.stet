@@ -5,6 +5,7 @@ pub module
 
 import ./drawing/arcs
 import ./drawing/bitmap
+import ./drawing/blocks
 import ./drawing/cell as cells
 import ./drawing/dashes
 import ./drawing/diagonals
@@ -21,6 +22,9 @@ pub type DashCount = dashes.DashCount
 pub type Arms = lines.Arms
 pub type Corner = arcs.Corner
 pub type Diagonal = diagonals.Diagonal
+pub type Block = blocks.Block
+pub type Eighths = blocks.Eighths
+pub type Quadrants = blocks.Quadrants
 
 // Returns a glyph's coverage, in a bitmap the size of the cell.
 pub fn draw(cell: Cell, glyph: Glyph) -> Bitmap { glyphs.draw(cell, glyph) }

@@ -2,16 +2,18 @@
 
 import ./arcs { Corner }
 import ./bitmap { Bitmap }
+import ./blocks { Block }
 import ./cell { Cell, Line }
 import ./diagonals { Diagonal }
 import ./lines { Arms }
 
-pub type Glyph = lines(Arms) | arc(Corner, Line) | diagonal(Diagonal)
+pub type Glyph = lines(Arms) | arc(Corner, Line) | diagonal(Diagonal) | block(Block)
 
 pub fn draw(cell: Cell, glyph: Glyph) -> Bitmap {
   match glyph {
     :lines(arms) => lines.draw(cell, arms)
     :arc(corner, line) => arcs.draw(cell, corner, line)
     :diagonal(diagonal) => diagonals.draw(cell, diagonal)
+    :block(block) => blocks.draw(cell, block)
   }
 }

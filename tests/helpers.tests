@@ -74,3 +74,8 @@ pub fn falling_line_coverage(cell: Cell, x: Int, y: Int) -> F64 {
 }
 
 pub fn is_rounded(coverage: u8, exact: F64) -> Bool { (F64(coverage) - exact).abs() < 0.501 }
+
+// Whether each pixel is solid in one of the bitmaps and blank in the other.
+pub fn fill_exactly_once(a: Bitmap, b: Bitmap) -> Bool {
+  a.pixels.size.all_below(i => (a.pixels[i], b.pixels[i]) is (255, 0) | (0, 255))
+}
