@@ -11,6 +11,7 @@ import ./drawing/dashes
 import ./drawing/diagonals
 import ./drawing/glyph as glyphs
 import ./drawing/lines
+import ./drawing/shades
 
 pub type Bitmap = bitmap.Bitmap
 pub type Pixels = cells.Pixels
@@ -25,6 +26,12 @@ pub type Diagonal = diagonals.Diagonal
 pub type Block = blocks.Block
 pub type Eighths = blocks.Eighths
 pub type Quadrants = blocks.Quadrants
+pub type Shade = shades.Shade
 
 // Returns a glyph's coverage, in a bitmap the size of the cell.
-pub fn draw(cell: Cell, glyph: Glyph) -> Bitmap { glyphs.draw(cell, glyph) }
+//
+// `column` and `row` say which cell of the screen it's for. They only matter to a shade, and then
+// only by whether they're odd, so a cache needs four bitmaps for a shade and one for anything else.
+pub fn draw(cell: Cell, glyph: Glyph, column: Int = 0, row: Int = 0) -> Bitmap {
+  glyphs.draw(cell, glyph, column, row)
+}

@@ -6,14 +6,16 @@ import ./blocks { Block }
 import ./cell { Cell, Line }
 import ./diagonals { Diagonal }
 import ./lines { Arms }
+import ./shades { Shade }
 
-pub type Glyph = lines(Arms) | arc(Corner, Line) | diagonal(Diagonal) | block(Block)
+pub type Glyph = lines(Arms) | arc(Corner, Line) | diagonal(Diagonal) | block(Block) | shade(Shade)
 
-pub fn draw(cell: Cell, glyph: Glyph) -> Bitmap {
+pub fn draw(cell: Cell, glyph: Glyph, column: Int, row: Int) -> Bitmap {
   match glyph {
     :lines(arms) => lines.draw(cell, arms)
     :arc(corner, line) => arcs.draw(cell, corner, line)
     :diagonal(diagonal) => diagonals.draw(cell, diagonal)
     :block(block) => blocks.draw(cell, block)
+    :shade(shade) => shades.draw(cell, shade, column, row)
   }
 }
