@@ -7,6 +7,7 @@ import ./drawing/arcs
 import ./drawing/bitmap
 import ./drawing/blocks
 import ./drawing/cell as cells
+import ./drawing/characters
 import ./drawing/dashes
 import ./drawing/diagonals
 import ./drawing/glyph as glyphs
@@ -27,6 +28,9 @@ pub type Block = blocks.Block
 pub type Eighths = blocks.Eighths
 pub type Quadrants = blocks.Quadrants
 pub type Shade = shades.Shade
+
+// Returns a character's glyph, or none if it's one that a font should draw.
+pub fn glyph_of(character: Char) -> Glyph? { characters.glyph_of(character) }
 
 // Returns a glyph's coverage, in a bitmap the size of the cell.
 //
