@@ -11,6 +11,7 @@ import ./drawing/characters
 import ./drawing/dashes
 import ./drawing/diagonals
 import ./drawing/glyph as glyphs
+import ./drawing/grid as grids
 import ./drawing/lines
 import ./drawing/shades
 
@@ -28,6 +29,7 @@ pub type Block = blocks.Block
 pub type Eighths = blocks.Eighths
 pub type Quadrants = blocks.Quadrants
 pub type Shade = shades.Shade
+pub type Grid = grids.Grid
 
 // Returns a character's glyph, or none if it's one that a font should draw.
 pub fn glyph_of(character: Char) -> Glyph? { characters.glyph_of(character) }

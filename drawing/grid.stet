@@ -1,0 +1,85 @@
+// A screen's worth of glyphs.
+
+import unicode
+import ./characters { glyph_of }
+import ./glyph { Glyph }
+
+const tab_stop = 8
+
+// A cell holds the number of an entry in `palette`, so that painting needs no hashing. The first
+// entry is none, for an empty cell. `numbers` finds the others.
+pub type Grid {
+  pub readonly columns: Size,
+  pub readonly rows: Size,
+  cells: List<u32>,
+  palette: List<Glyph?>,
+  numbers: Map<Glyph, u32>,
+} where cells.size == columns * rows
+
+// Returns a grid of empty cells.
+pub fn Grid.new(columns: Size, rows: Size) -> Grid {
+  Grid {
+    columns,
+    rows,
+    cells: List.filled(columns * rows, u32(0)),
+    palette: [none],
+    numbers: Map(),
+  }
+}
+
+// Lays out lines of text as a terminal would, in a grid that's as wide as the longest. Characters
+// that a font should draw leave their cells empty. It doesn't interpret escape sequences.
+pub fn Grid.of_text(text: Str) -> Grid {
+  lines = text.lines()
+  var columns: Size = 0
+  for line in lines {
+    columns = max(columns, lay_out(line, (_, _) => {}))
+  }
+
+  var grid = Grid.new(columns, lines.size)
+  for row, line in lines {
+    _ = lay_out(line, (column, glyph) => grid.set(column, row, glyph))
+  }
+
+  grid
+}
+
+// Calls place with each glyph and its column, and returns the line's width.
+fn lay_out(line: Str, place: fn(Size, Glyph)) -> Size {
+  var column: Size = 0
+  for cluster in unicode.graphemes(line) {
+    if cluster.chars.first() is some(character) and glyph_of(character) is some(glyph) {
+      place(column, glyph)
+      column += 1
+    } else if cluster == "\t" {
+      column += tab_stop - column % tab_stop
+    } else {
+      column += unicode.display_width(cluster)
+    }
+  }
+
+  column
+}
+
+pub fn Grid.get(self, column: Int, row: Int) -> Glyph? {
+  require 0 <= column < @columns, 0 <= row < @rows
+
+  @palette[@cells[row * @columns + column]]
+}
+
+// Puts a glyph in a cell, or empties it.
+pub fn Grid.set(edit self, column: Int, row: Int, glyph: Glyph?) {
+  require 0 <= column < @columns, 0 <= row < @rows
+
+  number = if glyph is some(shown) { @number_of(shown) } else { 0 }
+  @cells[row * @columns + column] = number
+}
+
+// The palette only grows, but there are fewer than 30,000 different glyphs.
+fn Grid.number_of(edit self, glyph: Glyph) -> u32 {
+  if @numbers.get(glyph) is some(number) { return number }
+  added = u32(@palette.size)
+  @palette.push(glyph)
+  @numbers[glyph] = added
+  added
+}

@@ -1,0 +1,44 @@
+import seamless { Glyph, Grid, glyph_of }
+
+// Shows each cell as the character of `known` that has its glyph, or as a dot.
+fn cells_of(text: Str) -> List<Text> {
+  known = "│┌┐".char_list()
+  grid = Grid.of_text(text)
+  List.filled_by(grid.rows, row => {
+    List
+      .filled_by(grid.columns, column => {
+        "{known.first_where(c => glyph_of(c) == grid.get(column, row)) else '.'}"
+      })
+      .join("")
+  })
+}
+
+test cells_of {
+  ""                     => []
+  "\n"                   => [""]
+  "┌┐\n│\n"              => ["┌┐", "│."]
+  "┌┐\r\n\r\n │"         => ["┌┐", "..", ".│"]
+  "│ab│"                 => ["│..│"]
+  "│日本│"               => ["│....│"]
+  "│e\u{301}│"           => ["│.│"]
+  "│\u{301}│"            => ["││"]
+  "│\u{1f44d}\u{1f3fd}│" => ["│..│"]
+  "│\t│\t"               => ["│.......│......."]
+}
+
+type Column = Int where 0 <= it < 3
+type Row = Int where 0 <= it < 2
+
+test "a cell keeps the last glyph that was put in it" (steps: List<(Column, Row, Glyph?)>) {
+  var grid = Grid(3, 2), model = Map<(Int, Int), Glyph?>()
+  for (column, row, glyph) in steps {
+    grid.set(column, row, glyph)
+    model[(column, row)] = glyph
+  }
+
+  for row in 0..2 {
+    for column in 0..3 {
+      expect grid.get(column, row) == (model.get((column, row)) else none)
+    }
+  }
+}
