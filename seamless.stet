@@ -13,6 +13,7 @@ import ./drawing/diagonals
 import ./drawing/glyph as glyphs
 import ./drawing/grid as grids
 import ./drawing/lines
+import ./drawing/painting
 import ./drawing/shades
 
 pub type Bitmap = bitmap.Bitmap
@@ -40,4 +41,19 @@ pub fn glyph_of(character: Char) -> Glyph? { characters.glyph_of(character) }
 // only by whether they're odd, so a cache needs four bitmaps for a shade and one for anything else.
 pub fn draw(cell: Cell, glyph: Glyph, column: Int = 0, row: Int = 0) -> Bitmap {
   glyphs.draw(cell, glyph, column, row)
+}
+
+// Returns the coverage of a whole grid.
+//
+// If the grid is only part of the screen, `column` and `row` say where its first cell is, so that
+// its shades line up with those around it.
+pub fn paint(cell: Cell, grid: Grid, column: Int = 0, row: Int = 0) -> Bitmap {
+  var picture = Bitmap.new(0, 0)
+  repaint(edit picture, cell, grid, column, row)
+  picture
+}
+
+// Like `paint`, but replaces a picture, and reuses its memory if it's the right size.
+pub fn repaint(edit picture: Bitmap, cell: Cell, grid: Grid, column: Int = 0, row: Int = 0) {
+  painting.paint(edit picture, cell, grid, column, row)
 }

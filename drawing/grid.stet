@@ -11,8 +11,8 @@ const tab_stop = 8
 pub type Grid {
   pub readonly columns: Size,
   pub readonly rows: Size,
-  cells: List<u32>,
-  palette: List<Glyph?>,
+  internal cells: List<u32>,
+  internal palette: List<Glyph?>,
   numbers: Map<Glyph, u32>,
 } where cells.size == columns * rows
 

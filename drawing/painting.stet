@@ -1,0 +1,68 @@
+// Paints a whole grid into one bitmap.
+//
+// Each glyph is drawn once, as a tile. The picture is then written from top to bottom, a line of
+// pixels at a time, by copying from the tiles.
+
+import ./bitmap { Bitmap, blank }
+import ./cell { Cell }
+import ./glyph as glyphs
+import ./grid { Grid }
+
+// A shade looks different in odd and even columns, and in odd and even rows.
+const phases = 4
+
+// The tiles that have been drawn so far, end to end. `starts` has each palette entry's, by phase.
+type Tiles { pixels: List<u8>, starts: List<Size?> }
+
+fn Tiles.start_of(edit self, cell: Cell, grid: Grid, number: u32, phase: Size) -> Size {
+  @starts[Int(number) * phases + phase] else @add(cell, grid, number, phase)
+}
+
+fn Tiles.add(edit self, cell: Cell, grid: Grid, number: u32, phase: Size) -> Size {
+  start = @pixels.size
+  entry = grid.palette[number]
+  if entry is some(glyph) {
+    @pixels.extend(glyphs.draw(cell, glyph, phase % 2, phase / 2).pixels)
+  } else {
+    @pixels.grow_by(cell.width * cell.height, blank)
+  }
+
+  first = Int(number) * phases
+  if entry is some(:shade(_)) {
+    @starts[first + phase] = start
+  } else {
+    @starts[first..first + phases].fill(start)
+  }
+
+  start
+}
+
+pub fn paint(edit picture: Bitmap, cell: Cell, grid: Grid, first_column: Int, first_row: Int) {
+  (width, height) = (grid.columns * cell.width, grid.rows * cell.height)
+  if picture.width != width or picture.height != height { picture = Bitmap.new(width, height) }
+
+  var tiles = Tiles { pixels: [], starts: List.filled(grid.palette.size * phases, none) }
+  var starts = List<Size>()
+  for row in 0..grid.rows {
+    starts.clear()
+    row_phase = (first_row.floor_mod(2) + row) % 2 * 2
+    for column, number in grid.cells.chunk(row, grid.columns) {
+      phase = row_phase + (first_column.floor_mod(2) + column) % 2
+      starts.push(tiles.start_of(cell, grid, number, phase))
+    }
+
+    copy_row(edit picture.pixels[row * cell.height * width..], tiles.pixels, starts, cell)
+  }
+}
+
+// Writes one row of cells to the start of `out`.
+fn copy_row(edit out: [u8], tiles: [u8], starts: [Size], cell: Cell) {
+  var at: Size = 0
+  for y in 0..cell.height {
+    for start in starts {
+      from = start + y * cell.width
+      out[at..at + cell.width].copy_from(tiles[from..from + cell.width])
+      at += cell.width
+    }
+  }
+}
