@@ -12,5 +12,5 @@
 3. **Two blocks that complement each other fill a cell exactly once,** with no pixel left out, painted twice or half painted.
 4. **Double lines never turn to mush.** If the cell can't keep the two strokes apart, every double line, in both directions, is drawn as a light one.
 5. **A shaded area has no seams.** Its pattern runs on from one cell to the next, even when the cell's size is odd.
-6. **A painted grid shows each character's own bitmap, in its own cell.**
+6. **A painted grid shows each character's own bitmap, in its own cell.** The only other ink is the joint between two diagonals that meet end to end.
 7. **No cell size crashes my terminal,** down to a single pixel.

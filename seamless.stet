@@ -43,6 +43,11 @@ pub fn draw(cell: Cell, glyph: Glyph, column: Int = 0, row: Int = 0) -> Bitmap {
   glyphs.draw(cell, glyph, column, row)
 }
 
+// Returns the piece of line that joins two diagonals where they meet end to end, some of which lies
+// in the two cells beside them. If you place bitmaps yourself, center it on that corner, and keep
+// the larger coverage at each pixel. `paint` does this for you.
+pub fn joint(cell: Cell, diagonal: Diagonal) -> Bitmap { diagonals.joint(cell, diagonal) }
+
 // Returns the coverage of a whole grid.
 //
 // If the grid is only part of the screen, `column` and `row` say where its first cell is, so that

@@ -61,5 +61,10 @@ pub fn set(edit bitmap: Bitmap, x: Int, y: Int, coverage: u8) {
   bitmap.pixels[y * bitmap.width + x] = coverage
 }
 
+// Adds ink to a pixel, unless it already has more.
+pub fn darken(edit bitmap: Bitmap, x: Int, y: Int, coverage: u8) {
+  set(edit bitmap, x, y, max(bitmap.at(x, y), coverage))
+}
+
 // The coverage of a pixel with this share of its area inked.
 pub fn coverage_of(share: F64) -> u8 { u8((share * 255.0 + 0.5).to_int_clamped(0, 255)) }

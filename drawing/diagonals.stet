@@ -1,6 +1,6 @@
 // Light lines that run from one corner of the cell to the opposite one.
 
-import ./bitmap { Bitmap, coverage_of, set }
+import ./bitmap { Bitmap, coverage_of, darken }
 import ./cell { Cell }
 
 // A rising line is like a slash, and a falling one like a backslash. A cross has both.
@@ -52,16 +52,33 @@ pub fn draw(cell: Cell, diagonal: Diagonal) -> Bitmap {
     center = (F64(y) + 0.5) * slope.width / slope.height
     first = (center - margin).to_int_clamped(0, cell.width - 1)
     last = (center + margin).to_int_clamped(0, cell.width - 1)
-    for x in first..=last {
-      coverage = slope.coverage(x, y)
-      if diagonal.falls { darken(edit bitmap, x, y, coverage) }
-      if diagonal.rises { darken(edit bitmap, cell.width - 1 - x, y, coverage) }
+    for x in first..=last { add_pixel(edit bitmap, diagonal, x, y, slope.coverage(x, y)) }
+  }
+
+  bitmap
+}
+
+// The piece of line around a corner where two diagonals meet end to end. Cut off at their cells'
+// edges, they'd narrow to a point there, since the rest of the line's width is in the other two
+// cells.
+//
+// The corner is at the bitmap's center, and it reaches no further than the four cells.
+pub fn joint(cell: Cell, diagonal: Diagonal) -> Bitmap {
+  slope = slope_of(cell)
+  half_width = (slope.half_thickness / (2.0 * slope.height)).ceil().to_int_clamped(1, cell.width)
+  half_height = (slope.half_thickness / (2.0 * slope.width)).ceil().to_int_clamped(1, cell.height)
+  var bitmap = Bitmap.new(2 * half_width, 2 * half_height)
+  for y in 0..bitmap.height {
+    for x in 0..bitmap.width {
+      add_pixel(edit bitmap, diagonal, x, y, slope.coverage(x - half_width, y - half_height))
     }
   }
 
   bitmap
 }
 
-fn darken(edit bitmap: Bitmap, x: Int, y: Int, coverage: u8) {
-  set(edit bitmap, x, y, max(bitmap.at(x, y), coverage))
+// Adds a pixel of the falling line, or its mirror image, or both.
+fn add_pixel(edit bitmap: Bitmap, diagonal: Diagonal, x: Int, y: Int, coverage: u8) {
+  if diagonal.falls { darken(edit bitmap, x, y, coverage) }
+  if diagonal.rises { darken(edit bitmap, bitmap.width - 1 - x, y, coverage) }
 }

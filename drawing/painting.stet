@@ -3,8 +3,9 @@
 // Each glyph is drawn once, as a tile. The picture is then written from top to bottom, a line of
 // pixels at a time, by copying from the tiles.
 
-import ./bitmap { Bitmap, blank }
+import ./bitmap { Bitmap, blank, darken }
 import ./cell { Cell }
+import ./diagonals { joint }
 import ./glyph as glyphs
 import ./grid { Grid }
 
@@ -53,6 +54,8 @@ pub fn paint(edit picture: Bitmap, cell: Cell, grid: Grid, first_column: Int, fi
 
     copy_row(edit picture.pixels[row * cell.height * width..], tiles.pixels, starts, cell)
   }
+
+  join_diagonals(edit picture, cell, grid)
 }
 
 // Writes one row of cells to the start of `out`.
@@ -64,5 +67,32 @@ fn copy_row(edit out: [u8], tiles: [u8], starts: [Size], cell: Cell) {
       out[at..at + cell.width].copy_from(tiles[from..from + cell.width])
       at += cell.width
     }
+  }
+}
+
+// Adds a joint at each corner where a diagonal runs on into the next cell.
+fn join_diagonals(edit picture: Bitmap, cell: Cell, grid: Grid) {
+  if not grid.palette.any(entry => entry is some(:diagonal(_))) { return }
+  falls = grid.palette.map(entry => entry is some(:diagonal(diagonal)) and diagonal.falls)
+  rises = grid.palette.map(entry => entry is some(:diagonal(diagonal)) and diagonal.rises)
+  (falling, rising) = (joint(cell, :falling), joint(cell, :rising))
+  for row in 1..grid.rows {
+    above = grid.cells.chunk(row - 1, grid.columns)
+    below = grid.cells.chunk(row, grid.columns)
+    for column in 1..grid.columns {
+      (x, y) = (column * cell.width, row * cell.height)
+      if falls[above[column - 1]] and falls[below[column]] {
+        add_joint(edit picture, falling, x, y)
+      }
+
+      if rises[below[column - 1]] and rises[above[column]] { add_joint(edit picture, rising, x, y) }
+    }
+  }
+}
+
+fn add_joint(edit picture: Bitmap, piece: Bitmap, corner_x: Int, corner_y: Int) {
+  (left, top) = (corner_x - piece.width / 2, corner_y - piece.height / 2)
+  for y in 0..piece.height {
+    for x in 0..piece.width { darken(edit picture, left + x, top + y, piece.at(x, y)) }
   }
 }

@@ -1,5 +1,6 @@
-import seamless { Bitmap, Cell, Glyph, Grid, Shade, draw, paint, repaint }
-import ./helpers { Sizes, count_regions }
+import random
+import seamless { Bitmap, Cell, Diagonal, Glyph, Grid, Shade, draw, joint, paint, repaint }
+import ./helpers { Sizes, count_regions, falling_line_coverage, is_rounded }
 
 type Count = Int where 0 <= it <= 5
 type Offset = Int where -3 <= it <= 3
@@ -33,7 +34,34 @@ fn plain_paint(cell: Cell, grid: Grid, first_column: Int, first_row: Int) -> Bit
     }
   }
 
+  for row in 1..grid.rows {
+    for column in 1..grid.columns {
+      (x, y) = (column * cell.width, row * cell.height)
+      if has(grid, column - 1, row - 1, :falling) and has(grid, column, row, :falling) {
+        add_centered(edit picture, joint(cell, :falling), x, y)
+      }
+
+      if has(grid, column - 1, row, :rising) and has(grid, column, row - 1, :rising) {
+        add_centered(edit picture, joint(cell, :rising), x, y)
+      }
+    }
+  }
+
   picture
+}
+
+fn has(grid: Grid, column: Int, row: Int, wanted: Diagonal) -> Bool {
+  grid.get(column, row) is some(:diagonal(found)) and (found == wanted or found is :cross)
+}
+
+fn add_centered(edit picture: Bitmap, piece: Bitmap, x: Int, y: Int) {
+  for i, coverage in piece.pixels {
+    at = (y - piece.height / 2 + i / piece.width) * picture.width
+      + x
+      - piece.width / 2
+      + i % piece.width
+    picture.pixels[at] = max(picture.pixels[at], coverage)
+  }
 }
 
 test "painting matches the plain version" (
@@ -100,4 +128,34 @@ test "no background leaks through a table's borders" {
         == inside + 1
     }
   }
+}
+
+test "diagonals end to end make one line, as thick at the corners as anywhere" (sizes: Sizes) {
+  cell = sizes.cell()
+  var falling = Grid(3, 3), rising = Grid(3, 3)
+  for i in 0..3 {
+    falling.set(i, i, :diagonal(:falling))
+    rising.set(2 - i, i, :diagonal(:rising))
+  }
+
+  (picture, mirrored) = (paint(cell, falling), paint(cell, rising))
+  for y in 0..picture.height {
+    for x in 0..picture.width {
+      expect picture.at(x, y) == mirrored.at(picture.width - 1 - x, y)
+
+      expect is_rounded(picture.at(x, y), falling_line_coverage(cell, x, y))
+    }
+  }
+}
+
+test "joints go only where both diagonals are" (sizes: Sizes) {
+  kinds = [Glyph.diagonal(:rising), :diagonal(:falling), :diagonal(:cross), :shade(:light)]
+  var rng = random.new(sizes.width * 100 + sizes.height)
+  grid = Screen {
+    columns: 5,
+    rows: 5,
+    glyphs: List.filled_by(25, _ => some(kinds[rng.below(4)])),
+  }.grid()
+
+  expect paint(sizes.cell(), grid) == plain_paint(sizes.cell(), grid, 0, 0)
 }
