@@ -4,13 +4,17 @@
 // pixels at a time, by copying from the tiles.
 
 import ./bitmap { Bitmap, blank, darken }
-import ./cell { Cell }
+import ./cell { Cell, Pixels }
 import ./diagonals { joint }
 import ./glyph as glyphs
 import ./grid { Grid }
 
 // A shade looks different in odd and even columns, and in odd and even rows.
 const phases = 4
+
+// The most bytes that `copy_row` moves in a copy of a fixed size. Each tile has this many spare
+// after it.
+const longest_copy = 32
 
 // The tiles that have been drawn so far, end to end. `starts` has each palette entry's, by phase.
 type Tiles { pixels: List<u8>, starts: List<Size?> }
@@ -24,9 +28,9 @@ fn Tiles.add(edit self, cell: Cell, grid: Grid, number: u32, phase: Size) -> Siz
   entry = grid.palette[number]
   if entry is some(glyph) {
     @pixels.extend(glyphs.draw(cell, glyph, phase % 2, phase / 2).pixels)
-  } else {
-    @pixels.grow_by(cell.width * cell.height, blank)
   }
+
+  @pixels.grow_to(start + cell.width * cell.height + longest_copy, blank)
 
   first = Int(number) * phases
   if entry is some(:shade(_)) {
@@ -41,6 +45,7 @@ fn Tiles.add(edit self, cell: Cell, grid: Grid, number: u32, phase: Size) -> Siz
 pub fn paint(edit picture: Bitmap, cell: Cell, grid: Grid, first_column: Int, first_row: Int) {
   (width, height) = (grid.columns * cell.width, grid.rows * cell.height)
   if picture.width != width or picture.height != height { picture = Bitmap.new(width, height) }
+  if picture.pixels.is_empty() { return }
 
   var tiles = Tiles { pixels: [], starts: List.filled(grid.palette.size * phases, none) }
   var starts = List<Size>()
@@ -58,15 +63,31 @@ pub fn paint(edit picture: Bitmap, cell: Cell, grid: Grid, first_column: Int, fi
   join_diagonals(edit picture, cell, grid)
 }
 
-// Writes one row of cells to the start of `out`.
+// Writes one row of cells to the start of `out`, and may overwrite what follows it.
+//
+// A copy of a fixed size is an instruction or two, where any other is a call. So a narrow cell's
+// copy takes too much, and the next copy covers the excess. The picture's last pixels have no room
+// for that.
 fn copy_row(edit out: [u8], tiles: [u8], starts: [Size], cell: Cell) {
-  var at: Size = 0
+  line_size = starts.size * cell.width
   for y in 0..cell.height {
-    for start in starts {
-      from = start + y * cell.width
-      out[at..at + cell.width].copy_from(tiles[from..from + cell.width])
-      at += cell.width
+    edit rest = out[y * line_size..]
+    source = tiles[y * cell.width..]
+    if cell.width > longest_copy or rest.size < line_size + longest_copy {
+      copy_line(edit rest, source, starts, cell.width, cell.width)
+    } else if cell.width > longest_copy / 2 {
+      copy_line(edit rest, source, starts, cell.width, longest_copy)
+    } else {
+      copy_line(edit rest, source, starts, cell.width, longest_copy / 2)
     }
+  }
+}
+
+inline fn copy_line(edit out: [u8], tiles: [u8], starts: [Size], width: Pixels, size: Pixels) {
+  var at: Size = 0
+  for start in starts {
+    out[at..at + size].copy_from(tiles[start..start + size])
+    at += width
   }
 }
 

@@ -99,6 +99,11 @@ test "repainting leaves nothing of the last picture" (
   expect picture == expected
 }
 
+test "a grid with no cells makes a picture with no pixels" {
+  expect paint(Cell(1, 2), Grid(0, 1)) == Bitmap(0, 2)
+  expect paint(Cell(1, 2), Grid(3, 0)) == Bitmap(3, 0)
+}
+
 test "a shaded area looks like one large cell" (sizes: Sizes, shade: Shade) {
   grid = Screen { columns: 3, rows: 4, glyphs: [Glyph.shade(shade)] }.grid()
   expect paint(sizes.cell(), grid) == draw(Cell(3 * sizes.width, 4 * sizes.height), :shade(shade))
