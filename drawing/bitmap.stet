@@ -22,6 +22,11 @@ pub data Bitmap { width: Size, height: Size, pixels: List<u8> } where pixels.siz
 
 // Returns a bitmap with no ink.
 pub fn Bitmap.new(width: Size, height: Size) -> Bitmap {
+  claim result.width == width and result.height == height
+  claim every y in 0..height {
+    every x in 0..width { result.at(x, y) == blank }
+  }
+
   Bitmap { width, height, pixels: List.filled(width * height, blank) }
 }
 
@@ -48,15 +53,37 @@ pub fn Bitmap.sketch(self) -> Text {
 pub fn fill(edit bitmap: Bitmap, area: Rect, coverage: u8) {
   require area.x.end <= bitmap.width, area.y.end <= bitmap.height
 
+  claim bitmap.width == old bitmap.width and bitmap.height == old bitmap.height
+  claim every y in 0..bitmap.height {
+    every x in 0..bitmap.width {
+      bitmap.at(x, y) == if area.has(x, y) { coverage } else { (old bitmap).at(x, y) }
+    }
+  }
+
   if area.x.start >= area.x.end { return }
-  for y in area.y.start..area.y.end {
-    row = y * bitmap.width
-    bitmap.pixels[row + area.x.start..row + area.x.end].fill(coverage)
+  for row in area.y.start..area.y.end {
+    invariant bitmap.width == old bitmap.width and bitmap.height == old bitmap.height
+    invariant every y in 0..bitmap.height {
+      every x in 0..bitmap.width {
+        bitmap.at(x, y) == if area.has(x, y) and y < row { coverage } else { (old bitmap).at(x, y) }
+      }
+    }
+
+    first = row * bitmap.width
+    bitmap.pixels[first + area.x.start..first + area.x.end].fill(coverage)
   }
 }
 
 pub fn set(edit bitmap: Bitmap, x: Int, y: Int, coverage: u8) {
   require 0 <= x < bitmap.width, 0 <= y < bitmap.height
+
+  claim bitmap.width == old bitmap.width and bitmap.height == old bitmap.height
+  claim every row in 0..bitmap.height {
+    every column in 0..bitmap.width {
+      bitmap.at(column, row)
+        == if column == x and row == y { coverage } else { (old bitmap).at(column, row) }
+    }
+  }
 
   bitmap.pixels[y * bitmap.width + x] = coverage
 }

@@ -2,7 +2,7 @@
 //
 // A block and its complement are cut at the same place, so an odd pixel goes to just one of them.
 
-import ./bitmap { Bitmap, Rect, Span, fill, solid }
+import ./bitmap { Bitmap, Rect, Span, blank, fill, solid }
 import ./cell { Cell, Pixels }
 
 pub type Eighths = Int where 0 <= it <= 8
@@ -58,7 +58,29 @@ fn after_cut(length: Pixels, eighths: Eighths) -> Span {
   Span { start: cut(length, eighths), end: length }
 }
 
+// Whether a block has ink at a pixel.
+pub spec fn inks(cell: Cell, block: Block, x: Int, y: Int) -> Bool {
+  match block {
+    :upper(eighths) => y < cut(cell.height, eighths)
+    :lower(eighths) => y >= cut(cell.height, 8 - eighths)
+    :left(eighths) => x < cut(cell.width, eighths)
+    :right(eighths) => x >= cut(cell.width, 8 - eighths)
+    :quadrants(filled) => if y < cell.height / 2 {
+      if x < cell.width / 2 { filled.upper_left } else { filled.upper_right }
+    } else {
+      if x < cell.width / 2 { filled.lower_left } else { filled.lower_right }
+    }
+  }
+}
+
 pub fn draw(cell: Cell, block: Block) -> Bitmap {
+  claim result.width == cell.width and result.height == cell.height
+  claim every y in 0..cell.height {
+    every x in 0..cell.width {
+      result.at(x, y) == if inks(cell, block, x, y) { solid } else { blank }
+    }
+  }
+
   (width, height) = (cell.width, cell.height)
   columns = Span { start: 0, end: width }
   rows = Span { start: 0, end: height }
