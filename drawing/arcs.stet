@@ -5,7 +5,7 @@
 
 import ./bitmap { Bitmap, Rect, Span, coverage_of, fill, set, solid }
 import ./cell { Cell, Line, Pixels, band, strokes }
-import ./lines { Arm, Arms }
+import ./lines { Arms, solid_arm }
 
 // The corners of a box, which are ╭, ╮, ╰ and ╯.
 pub table Corner | goes_right: Bool | goes_down: Bool {
@@ -17,12 +17,7 @@ pub table Corner | goes_right: Bool | goes_down: Bool {
 
 // The arms of the square corner that an arc stands in for.
 pub fn arms_of(corner: Corner, line: Line) -> Arms {
-  arm: Arm = match line {
-    :light => :light
-    :heavy => :heavy
-    :double => :double
-  }
-
+  arm = solid_arm(line)
   Arms {
     left: if corner.goes_right { :absent } else { arm },
     right: if corner.goes_right { arm } else { :absent },

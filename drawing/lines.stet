@@ -20,7 +20,32 @@ pub fn Arm.line(self) -> Line? {
   }
 }
 
+pub table solid_arm(line: Line) -> Arm {
+  :light  => :light
+  :heavy  => :heavy
+  :double => :double
+}
+
 pub data Arms { left: Arm = :absent, right: Arm = :absent, up: Arm = :absent, down: Arm = :absent }
+
+// Replaces double arms if the cell is too small for them. That's done first, so that the junction's
+// rules only see what's really drawn.
+fn fitted(cell: Cell, arms: Arms) -> Arms {
+  Arms {
+    left: fitted_arm(cell, arms.left),
+    right: fitted_arm(cell, arms.right),
+    up: fitted_arm(cell, arms.up),
+    down: fitted_arm(cell, arms.down),
+  }
+}
+
+fn fitted_arm(cell: Cell, arm: Arm) -> Arm {
+  match arm {
+    :absent | :light | :heavy => arm
+    :double => solid_arm(cell.drawn_as(:double))
+    :dashed(line, dashes) => :dashed(cell.drawn_as(line), dashes)
+  }
+}
 
 // `is_first` marks the sides at which x or y is 0.
 pub table Side | is_horizontal: Bool | is_first: Bool {
@@ -45,7 +70,8 @@ fn approach_from(side: Side, arms: Arms) -> Approach {
   }
 }
 
-pub fn draw(cell: Cell, arms: Arms) -> Bitmap {
+pub fn draw(cell: Cell, wanted: Arms) -> Bitmap {
+  arms = fitted(cell, wanted)
   var bitmap = Bitmap.new(cell.width, cell.height)
   for side in Side.all { draw_arm(edit bitmap, cell, approach_from(side, arms)) }
 
@@ -91,15 +117,15 @@ fn dashed_part(cell: Cell, approach: Approach) -> Span {
 // The arm's strokes, which are both the same unless it's double.
 fn arm_rects(cell: Cell, approach: Approach) -> (Rect, Rect)? {
   side = approach.side
-  line = cell.drawn_as(try approach.own.line())
+  line = try approach.own.line()
   (first, second) = strokes(cell, line, side.breadth(cell))
 
   // A double arm's stroke turns into the nearer stroke of a double arm beside it. Otherwise it runs
   // on to the far side of the junction, which closes a corner.
   (first_stops_short, second_stops_short) = if line is :double {
-    (is_double(cell, approach.before), is_double(cell, approach.after))
+    (is_double(approach.before), is_double(approach.after))
   } else {
-    is_blocked = faces_wall(cell, approach)
+    is_blocked = faces_wall(approach)
     (is_blocked, is_blocked)
   }
 
@@ -111,10 +137,10 @@ fn arm_rects(cell: Cell, approach: Approach) -> (Rect, Rect)? {
 
 // Whether a single arm ends on the outside of a double line, as in ╢, and so leaves its channel
 // open. That takes two double arms that join. A single line that goes on, as in ╫, crosses them.
-fn faces_wall(cell: Cell, approach: Approach) -> Bool {
-  before = is_double(cell, approach.before)
-  after = is_double(cell, approach.after)
-  if is_double(cell, approach.opposite) { return before or after }
+fn faces_wall(approach: Approach) -> Bool {
+  before = is_double(approach.before)
+  after = is_double(approach.after)
+  if is_double(approach.opposite) { return before or after }
   before and after and approach.opposite is :absent
 }
 
@@ -140,9 +166,7 @@ fn junction(cell: Cell, approach: Approach) -> Span {
   band(cell, thickest, approach.side.length(cell))
 }
 
-fn is_double(cell: Cell, arm: Arm) -> Bool {
-  arm.line() is some(line) and cell.drawn_as(line) is :double
-}
+fn is_double(arm: Arm) -> Bool { arm.line() is some(:double) }
 
 // The cell's size along an arm on this side, and across it.
 fn Side.length(self, cell: Cell) -> Pixels {

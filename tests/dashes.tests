@@ -66,6 +66,12 @@ test "a junction stays solid, and so does a solid arm" {
     """
 }
 
+test "a double arm that fell back makes a straight line with a light one" {
+  light = Arm.dashed(:light, 3)
+  mixed = Arms { left: :dashed(:double, 3), right: light }
+  expect draw(Cell(9, 4), :lines(mixed)) == draw(Cell(9, 4), :lines(Arms { ..mixed, left: light }))
+}
+
 test "a dashed double line falls back with the solid ones" (count: DashCount) {
   cell = each(Cell(4, 20), Cell(20, 4))
   expect draw(cell, :lines(Arms { left: :dashed(:double, count), up: :dashed(:double, count) }))
