@@ -6,8 +6,10 @@
 import ./bitmap { Span }
 import ./cell { Pixels }
 
+pub const most_dashes = 4
+
 // Dashes in a whole cell, counting the two halves at its ends as one. These are Unicode's three.
-pub type DashCount = Int where 2 <= it <= 4
+pub type DashCount = Int where 2 <= it <= most_dashes
 
 // A short cell gets fewer gaps, so that each is a pixel at least, with ink on both sides.
 pub fn gap_count(length: Pixels, dashes: DashCount) -> Size { min(dashes, (length - 1) / 2) }
@@ -16,6 +18,8 @@ pub fn gap_count(length: Pixels, dashes: DashCount) -> Size { min(dashes, (lengt
 // as whole pixels allow.
 pub fn gap(length: Pixels, dashes: DashCount, index: Size) -> Span {
   require index < gap_count(length, dashes)
+
+  claim 0 < result.start < result.end < length
 
   count = gap_count(length, dashes)
   size = max(1, length / (3 * count))

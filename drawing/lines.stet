@@ -3,9 +3,11 @@
 // Each stroke of an arm is one rectangle. Its place across the arm comes from the cell alone, and
 // the other arms only decide where it stops.
 
+part lines_proofs
+
 import ./bitmap { Bitmap, Rect, Span, blank, fill, solid }
 import ./cell { Cell, Line, Pixels, band, strokes }
-import ./dashes { DashCount, gap, gap_count }
+import ./dashes { DashCount, gap, gap_count, most_dashes }
 
 pub type Arm = absent | light | heavy | double | dashed(Line, DashCount)
 
@@ -71,30 +73,72 @@ fn approach_from(side: Side, arms: Arms) -> Approach {
 }
 
 pub fn draw(cell: Cell, wanted: Arms) -> Bitmap {
+  claim result.width == cell.width and result.height == cell.height
+  claim every y in 0..cell.height {
+    every x in 0..cell.width { result.at(x, y) == coverage(cell, wanted, x, y) }
+  }
+
   arms = fitted(cell, wanted)
   var bitmap = Bitmap.new(cell.width, cell.height)
-  for side in Side.all { draw_arm(edit bitmap, cell, approach_from(side, arms)) }
+  for done, side in Side.all {
+    invariant bitmap.width == cell.width and bitmap.height == cell.height
+    invariant every y in 0..cell.height {
+      every x in 0..cell.width { bitmap.at(x, y) == coverage_after(cell, arms, done, 0, x, y) }
+    }
+
+    draw_arm(edit bitmap, cell, approach_from(side, arms))
+  }
 
   // Gaps are cut afterward, since the two halves of a straight line overlap.
-  for side in Side.all { cut_gaps(edit bitmap, cell, approach_from(side, arms)) }
+  for done, side in Side.all {
+    invariant bitmap.width == cell.width and bitmap.height == cell.height
+    invariant every y in 0..cell.height {
+      every x in 0..cell.width { bitmap.at(x, y) == coverage_after(cell, arms, 4, done, x, y) }
+    }
+
+    cut_gaps(edit bitmap, cell, approach_from(side, arms))
+  }
+
   bitmap
 }
 
 fn draw_arm(edit bitmap: Bitmap, cell: Cell, approach: Approach) {
+  require bitmap.width == cell.width and bitmap.height == cell.height
+
+  claim bitmap.width == cell.width and bitmap.height == cell.height
+  claim every y in 0..cell.height {
+    every x in 0..cell.width {
+      bitmap.at(x, y) == if is_on_arm(cell, approach, x, y) { solid } else { (old bitmap).at(x, y) }
+    }
+  }
+
   (first, second) = arm_rects(cell, approach) else return
   fill(edit bitmap, first, solid)
   if second != first { fill(edit bitmap, second, solid) }
 }
 
 fn cut_gaps(edit bitmap: Bitmap, cell: Cell, approach: Approach) {
-  :dashed(line, dashes) = approach.own else return
+  require bitmap.width == cell.width and bitmap.height == cell.height
+
+  claim bitmap.width == cell.width and bitmap.height == cell.height
+  claim every y in 0..cell.height {
+    every x in 0..cell.width {
+      bitmap.at(x, y) == if is_in_gap(cell, approach, x, y) { blank } else { (old bitmap).at(x, y) }
+    }
+  }
+
+  for index in 0..most_dashes {
+    fill(edit bitmap, gap_rect(cell, approach, index) else break, blank)
+  }
+}
+
+fn gap_rect(cell: Cell, approach: Approach, index: Size) -> Rect? {
+  :dashed(line, dashes) = approach.own else return none
   side = approach.side
   length = side.length(cell)
-  across = band(cell, line, side.breadth(cell))
-  allowed = dashed_part(cell, approach)
-  for index in 0..gap_count(length, dashes) {
-    fill(edit bitmap, side.rect(gap(length, dashes, index).overlap(allowed), across), blank)
-  }
+  if index >= gap_count(length, dashes) { return none }
+  along = gap(length, dashes, index).overlap(dashed_part(cell, approach))
+  side.rect(along, band(cell, line, side.breadth(cell)))
 }
 
 // A junction stays solid, or a dashed corner could lose its point. A straight line has no junction.
