@@ -3,9 +3,9 @@
 // The curve stops at least a pixel short of the cell's edges. So an edge has only the tail, which
 // is the same whole pixels as any other arm.
 
-import ./bitmap { Bitmap, Rect, Span, coverage_of, fill, set, solid }
+import ./bitmap { Bitmap, Rect, Span, blank, coverage_of, fill, set, solid }
 import ./cell { Cell, Line, Pixels, band, strokes }
-import ./lines { Arms, solid_arm }
+import ./lines { Arms, Side, is_level_with_arm, is_on_edge, solid_arm }
 
 // The corners of a box, which are ╭, ╮, ╰ and ╯.
 pub table Corner | goes_right: Bool | goes_down: Bool {
@@ -29,42 +29,57 @@ pub fn arms_of(corner: Corner, line: Line) -> Arms {
 // How an arc is laid out along one axis. The circle's center is where the curve meets the tail.
 data Bend { curve: Span, tail: Span, center: Size }
 
-fn bend(across: Span, length: Pixels, inner_radius: Size, goes_forward: Bool) -> Bend {
+fn bend(span: Span, length: Pixels, inner_radius: Size, goes_forward: Bool) -> Bend {
   if goes_forward {
-    center = across.end + inner_radius
-    Bend {
-      curve: Span { ..across, end: center },
-      tail: Span { start: center, end: length },
-      center,
-    }
+    center = span.end + inner_radius
+    Bend { curve: Span { ..span, end: center }, tail: Span { start: center, end: length }, center }
   } else {
-    center = across.start - inner_radius
-    Bend { curve: Span { ..across, start: center }, tail: Span { start: 0, end: center }, center }
+    center = span.start - inner_radius
+    Bend { curve: Span { ..span, start: center }, tail: Span { start: 0, end: center }, center }
   }
 }
 
 pub fn draw(cell: Cell, corner: Corner, line: Line) -> Bitmap {
+  claim result.width == cell.width and result.height == cell.height
+  claim if not cell.has_margins() {
+    every y in 0..cell.height {
+      every x in 0..cell.width {
+        result.at(x, y) == lines.coverage(cell, arms_of(corner, line), x, y)
+      }
+    }
+  }
+
+  // The edges have the ends of the square corner's arms, and nothing else.
+  claim if cell.has_margins() {
+    every side: Side, x: Int, y: Int {
+      if is_on_edge(cell, side, x, y) {
+        result.at(x, y)
+          == if is_level_with_arm(cell, arms_of(corner, line), side, x, y) { solid } else { blank }
+      }
+    }
+  }
+
   if not cell.has_margins() { return lines.draw(cell, arms_of(corner, line)) }
 
   // All four corners get the same radius, which is the largest that leaves each of them its tails.
   columns = band(cell, line, cell.width)
   rows = band(cell, line, cell.height)
   inner_radius = min(columns.start, rows.start) - 1
-  x = bend(columns, cell.width, inner_radius, corner.goes_right)
-  y = bend(rows, cell.height, inner_radius, corner.goes_down)
+  across = bend(columns, cell.width, inner_radius, corner.goes_right)
+  down = bend(rows, cell.height, inner_radius, corner.goes_down)
 
   var bitmap = Bitmap.new(cell.width, cell.height)
   (upper, lower) = strokes(cell, line, cell.height)
-  fill(edit bitmap, Rect { x: x.tail, y: upper }, solid)
-  fill(edit bitmap, Rect { x: x.tail, y: lower }, solid)
+  fill(edit bitmap, Rect { x: across.tail, y: upper }, solid)
+  fill(edit bitmap, Rect { x: across.tail, y: lower }, solid)
   (left, right) = strokes(cell, line, cell.width)
-  fill(edit bitmap, Rect { x: left, y: y.tail }, solid)
-  fill(edit bitmap, Rect { x: right, y: y.tail }, solid)
+  fill(edit bitmap, Rect { x: left, y: down.tail }, solid)
+  fill(edit bitmap, Rect { x: right, y: down.tail }, solid)
 
   inner = F64(inner_radius)
   outer = inner + F64(cell.thickness(line))
   stroke = F64(upper.end - upper.start)
-  draw_curve(edit bitmap, x, y, Rings { inner, outer, stroke })
+  draw_curve(edit bitmap, across, down, Rings { inner, outer, stroke })
   bitmap
 }
 
@@ -72,20 +87,32 @@ pub fn draw(cell: Cell, corner: Corner, line: Line) -> Bitmap {
 // double line's gap.
 data Rings { inner: F64, outer: F64, stroke: F64 }
 
+// The coverage of the pixel whose top left corner is this far from the circles' center.
+fn Rings.coverage(self, x: Int, y: Int) -> u8 {
+  (dx, dy) = (F64(x) + 0.5, F64(y) + 0.5)
+  radius = (dx * dx + dy * dy).sqrt()
+  gap = share_between(radius, @inner + @stroke, @outer - @stroke)
+  coverage_of(share_between(radius, @inner, @outer) - gap)
+}
+
 fn draw_curve(edit bitmap: Bitmap, x: Bend, y: Bend, rings: Rings) {
+  spec area = Rect { x: x.curve, y: y.curve }
+  claim is_same_outside(area, old bitmap, bitmap)
+
   for row in y.curve.start..y.curve.end {
-    dy = F64(row - y.center) + 0.5
+    invariant is_same_outside(area, old bitmap, bitmap)
+
     for column in x.curve.start..x.curve.end {
-      dx = F64(column - x.center) + 0.5
-      radius = (dx * dx + dy * dy).sqrt()
-      gap = share_between(radius, rings.inner + rings.stroke, rings.outer - rings.stroke)
-      set(
-        edit bitmap,
-        column,
-        row,
-        coverage_of(share_between(radius, rings.inner, rings.outer) - gap),
-      )
+      invariant is_same_outside(area, old bitmap, bitmap)
+
+      set(edit bitmap, column, row, rings.coverage(column - x.center, row - y.center))
     }
+  }
+}
+
+spec fn is_same_outside(area: Rect, a: Bitmap, b: Bitmap) -> Bool {
+  a.width == b.width and a.height == b.height and every y in 0..a.height {
+    every x in 0..a.width { area.has(x, y) or a.at(x, y) == b.at(x, y) }
   }
 }
 

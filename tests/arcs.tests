@@ -76,3 +76,8 @@ test "a curve's coverage is close to its sampled area" {
     }
   }
 }
+
+test "a double arc falls back with the other double lines" (corner: Corner) {
+  cell = each(Cell(4, 20), Cell(20, 4), Cell(2, 2), Cell(7, 20, 2))
+  expect draw(cell, :arc(corner, :double)) == draw(cell, :arc(corner, :light))
+}
