@@ -40,13 +40,20 @@ pub fn glyph_of(character: Char) -> Glyph? { characters.glyph_of(character) }
 // `column` and `row` say which cell of the screen it's for. They only matter to a shade, and then
 // only by whether they're odd, so a cache needs four bitmaps for a shade and one for anything else.
 pub fn draw(cell: Cell, glyph: Glyph, column: Int = 0, row: Int = 0) -> Bitmap {
+  claim never panics
+  claim result.width == cell.width and result.height == cell.height
+
   glyphs.draw(cell, glyph, column, row)
 }
 
 // Returns the piece of line that joins two diagonals where they meet end to end, some of which lies
 // in the two cells beside them. If you place bitmaps yourself, center it on that corner, and keep
 // the larger coverage at each pixel. `paint` does this for you.
-pub fn joint(cell: Cell, diagonal: Diagonal) -> Bitmap { diagonals.joint(cell, diagonal) }
+pub fn joint(cell: Cell, diagonal: Diagonal) -> Bitmap {
+  claim never panics
+
+  diagonals.joint(cell, diagonal)
+}
 
 // Returns the coverage of a whole grid.
 //

@@ -25,6 +25,15 @@ fn thickest_line(width: Pixels, height: Pixels) -> Pixels { max(1, min(width, he
 // `stroke` is the thickness of a light line, such as the font's underline thickness. The default is
 // a tenth of the shorter side. A line that's too thick for the cell is thinned until it fits.
 pub fn Cell.new(width: Pixels, height: Pixels, stroke: Pixels? = none) -> Cell {
+  spec shorter = min(width, height)
+  claim never panics
+  claim result.width == width and result.height == height
+  claim if stroke is some(wanted) and wanted + 2 <= shorter { result.light == wanted }
+
+  // By default, the kinds of line look different in any cell that has room for it.
+  claim if stroke is none { (result.heavy > result.light) == (shorter >= 4) }
+  claim if stroke is none { result.separates_doubles() == (shorter >= 5) }
+
   thickest = thickest_line(width, height)
   light = min(stroke else max(1, (min(width, height) + 5) / 10), thickest)
 
