@@ -1,0 +1,38 @@
+// Draws every character in the widest and tallest cells, and paints an 8K screen.
+import seamless { Bitmap, Cell, Glyph, Grid, draw, glyph_of, paint }
+
+fn every_glyph() -> List<Glyph> {
+  List.filled_by(160, i => u32(0x2500 + i)).filter_map(code => glyph_of(try Char.of(code)))
+}
+
+fn has_ink(bitmap: Bitmap) -> Bool { bitmap.pixels.any(coverage => coverage > 0) }
+
+fn main() {
+  glyphs = every_glyph()
+  if glyphs.size != 160 { panic("some characters have no glyph") }
+  for cell in [Cell(65_535, 8), Cell(8, 65_535)] {
+    for i, glyph in glyphs {
+      if not has_ink(draw(cell, glyph)) { panic("character {i} is blank") }
+    }
+  }
+
+  // No diagonal here meets another end to end, so each cell should be just its own bitmap.
+  cell = Cell(9, 19)
+  var grid = Grid(7680 / cell.width, 4320 / cell.height)
+  for row in 0..grid.rows {
+    for column in 0..grid.columns { grid.set(column, row, glyphs[(row * 7 + column) % 160]) }
+  }
+
+  picture = paint(cell, grid)
+  for row in 0..grid.rows {
+    for column in 0..grid.columns {
+      expected = draw(cell, glyphs[(row * 7 + column) % 160], column, row)
+      for y in 0..cell.height {
+        start = (row * cell.height + y) * picture.width + column * cell.width
+        if picture.pixels[start..start + cell.width] != expected.pixels.chunk(y, cell.width) {
+          panic("the cell at column {column} and row {row} is wrong")
+        }
+      }
+    }
+  }
+}
