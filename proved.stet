@@ -80,7 +80,7 @@ pub proof fn an_edge_shows_its_own_arm(cell: Cell, glyph: Glyph, side: Side, at:
   }
 
   lines.edge_coverage(cell, arms, side, x, y)
-  prove is_inked == lines.is_level_with_arm(cell, arms, side, x, y) by { cases side }
+  prove is_inked == lines.is_level_with_arm(cell, arms, side, x, y)
 }
 
 pub proof fn matching_arms_meet_side_by_side(cell: Cell, left: Glyph, right: Glyph, y: Int) {

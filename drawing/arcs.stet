@@ -100,11 +100,7 @@ fn draw_curve(edit bitmap: Bitmap, x: Bend, y: Bend, rings: Rings) {
   claim is_same_outside(area, old bitmap, bitmap)
 
   for row in y.curve.start..y.curve.end {
-    invariant is_same_outside(area, old bitmap, bitmap)
-
     for column in x.curve.start..x.curve.end {
-      invariant is_same_outside(area, old bitmap, bitmap)
-
       set(edit bitmap, column, row, rings.coverage(column - x.center, row - y.center))
     }
   }

@@ -62,7 +62,6 @@ pub fn fill(edit bitmap: Bitmap, area: Rect, coverage: u8) {
 
   if area.x.start >= area.x.end { return }
   for row in area.y.start..area.y.end {
-    invariant bitmap.width == old bitmap.width and bitmap.height == old bitmap.height
     invariant every y in 0..bitmap.height {
       every x in 0..bitmap.width {
         bitmap.at(x, y) == if area.has(x, y) and y < row { coverage } else { (old bitmap).at(x, y) }

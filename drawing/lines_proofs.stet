@@ -57,6 +57,8 @@ pub proof fn edge_coverage(cell: Cell, wanted: Arms, side: Side, x: Int, y: Int)
 
   spec arms = fitted(cell, wanted)
   prove is_level_with_arm(cell, arms, side, x, y) == is_level_with_arm(cell, wanted, side, x, y)
+
+  // The side's own arm gets to the edge, and no other arm does.
   arm_reaches_its_edge(cell, arms, side, x, y)
   prove every other: Side {
     if other != side and cell.has_margins() {
@@ -66,6 +68,7 @@ pub proof fn edge_coverage(cell: Cell, wanted: Arms, side: Side, x: Int, y: Int)
     arm_avoids_other_edges(cell, approach_from(other, arms), side, x, y)
   }
 
+  // No arm's gaps take any of that ink away.
   prove every other: Side {
     if is_level_with_arm(cell, arms, side, x, y) {
       not is_in_gap(cell, approach_from(other, arms), x, y)
@@ -79,17 +82,13 @@ proof fn arm_reaches_its_edge(cell: Cell, arms: Arms, side: Side, x: Int, y: Int
   require is_on_edge(cell, side, x, y)
 
   claim is_on_arm(cell, approach_from(side, arms), x, y)
-      == is_level_with_arm(cell, arms, side, x, y) by {
-    cases side
-  }
+    == is_level_with_arm(cell, arms, side, x, y)
 }
 
 proof fn arm_avoids_other_edges(cell: Cell, approach: Approach, side: Side, x: Int, y: Int) {
   require is_on_edge(cell, side, x, y)
 
-  claim if approach.side != side and cell.has_margins() { not is_on_arm(cell, approach, x, y) } by {
-    cases approach.side
-  }
+  claim if approach.side != side and cell.has_margins() { not is_on_arm(cell, approach, x, y) }
 }
 
 proof fn gaps_avoid_arm_ends(cell: Cell, arms: Arms, side: Side, other: Side, x: Int, y: Int) {
@@ -97,7 +96,5 @@ proof fn gaps_avoid_arm_ends(cell: Cell, arms: Arms, side: Side, other: Side, x:
 
   claim if is_level_with_arm(cell, arms, side, x, y) {
     not is_in_gap(cell, approach_from(other, arms), x, y)
-  } by {
-    cases other
   }
 }

@@ -59,14 +59,8 @@ pub fn draw(cell: Cell, shade: Shade, column: Int, row: Int) -> Bitmap {
 
   var bitmap = Bitmap.new(cell.width, cell.height)
   for y in 0..cell.height {
-    invariant bitmap.width == cell.width and bitmap.height == cell.height
-    invariant every j in 0..y {
-      every i in 0..cell.width { bitmap.at(i, j) == pattern(shade, left + i, top + j) }
-    }
-
     is_odd_y = is_odd_pixel(row, cell.height, y)
     for x in 0..cell.width {
-      invariant bitmap.width == cell.width and bitmap.height == cell.height
       invariant every j in 0..y {
         every i in 0..cell.width { bitmap.at(i, j) == pattern(shade, left + i, top + j) }
       }
