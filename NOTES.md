@@ -14,3 +14,15 @@
 5. **A shaded area has no seams.** Its pattern runs on from one cell to the next, even when the cell's size is odd.
 6. **A painted grid shows each character's own bitmap, in its own cell.** The only other ink is the joint between two diagonals that meet end to end.
 7. **No cell size crashes my terminal,** down to a single pixel.
+
+## Other rules
+- By default, a light line is a tenth of the cell's shorter side, rounded, and at least a pixel. So line spacing doesn't change it, while cells are taller than they're wide.
+- A heavy line is twice as thick as a light one, plus a pixel if that's needed to share its center. No line is thicker than the shorter side less two pixels, so in a tiny cell heavy can look like light.
+- A double line is two light strokes with a light stroke's gap. It needs a blank pixel on each side too.
+- A line that can't be centered is half a pixel above or left of the center.
+- A single arm stops at the outside of a double line that it runs into (╢), unless another single arm carries it on (╫).
+- A cell has as many of a dashed line's gaps as fit with ink on both sides, so ┈ looks like ┄ at 8 pixels wide, and both are solid under 3. A junction is never cut by a gap.
+- An arc has the largest radius that leaves a straight pixel at each edge. Under 3 pixels it's a square corner. Arcs and diagonals are antialiased, so the one-pixel gap of a double arc is partly gray. Nothing else is.
+- The middle pixel of an odd cell goes to the lower or right half. A block of an eighth keeps at least a pixel, unless the cell has only one.
+- Shades repeat every two pixels, at any zoom.
+- `Grid.of_text` gives wide characters two cells and combining marks none, and has a tab stop every 8 columns.
