@@ -64,7 +64,7 @@ These hold for the bitmaps that `draw` returns, at every cell size and stroke. M
 - Every arm has at least one solid pixel on its edge.
 - A block or a shade and its `complement()` fill a cell exactly once.
 - If a cell is too small either way to separate double lines, a `:lines` glyph is drawn just as if each double arm were light. In any other cell, a double arm reaches its edge as two separate strokes. With the default stroke, that's every cell of at least 5 by 5.
-- A shade's pixel depends only on its position on the screen.
+- A shade's pixel depends only on its position on the screen, and no other glyph depends on where it is.
 - `Cell`, `draw` and `joint` never panic, short of running out of memory.
 
 ## What's only tested

@@ -28,15 +28,25 @@ spec fn is_in_middle(thickness: Int, length: Int, at: Int) -> Bool {
 // The kind of line that a border has on one side. A dashed arm matches a solid one of its kind.
 spec fn line_on(glyph: Glyph, side: Side) -> Line? {
   match (glyph, side) {
-    (:lines(arms), :left) => arms.left.line()
-    (:lines(arms), :right) => arms.right.line()
-    (:lines(arms), :up) => arms.up.line()
-    (:lines(arms), :down) => arms.down.line()
+    (:lines(arms), :left) => line_of(arms.left)
+    (:lines(arms), :right) => line_of(arms.right)
+    (:lines(arms), :up) => line_of(arms.up)
+    (:lines(arms), :down) => line_of(arms.down)
     (:arc(:top_right | :bottom_right, line), :left) => line
     (:arc(:top_left | :bottom_left, line), :right) => line
     (:arc(:bottom_left | :bottom_right, line), :up) => line
     (:arc(:top_left | :top_right, line), :down) => line
     else => none
+  }
+}
+
+// This isn't `Arm.line`, so that a slip there can't change the rule too.
+spec fn line_of(arm: Arm) -> Line? {
+  match arm {
+    :absent => none
+    :light | :dashed(:light, _) => :light
+    :heavy | :dashed(:heavy, _) => :heavy
+    :double | :dashed(:double, _) => :double
   }
 }
 
@@ -170,4 +180,11 @@ pub proof fn shades_have_no_seams(cell: Cell, shade: Shade, column: Int, row: In
 
   claim draw(cell, :shade(shade), column, row).at(x, y)
     == pattern(shade, column * cell.width + x, row * cell.height + y)
+}
+
+// So the rules above hold anywhere on the screen.
+pub proof fn only_shades_depend_on_position(cell: Cell, glyph: Glyph, column: Int, row: Int) {
+  require glyph is not :shade(_)
+
+  claim draw(cell, glyph, column, row) == draw(cell, glyph)
 }
