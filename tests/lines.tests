@@ -56,6 +56,24 @@ test "╔ ╦ ╬ ╢ ╫ ╖ ╛ ╡ are drawn as in Unicode's chart" {
     """
 }
 
+test "a single arm stays out of the channel of a double corner or tee" {
+  expect sketch(Cell(7, 7), [
+    Arms { left: :light, right: :double, down: :double },
+    Arms { left: :heavy, right: :double, up: :double },
+    Arms { left: :light, right: :double, up: :light, down: :double },
+    Arms { left: :double, right: :double, up: :double, down: :light },
+    Arms { left: :light, right: :double },
+  ]) == """
+    ....... ..#.#.. ...#... ..#.#.. .......
+    ....... ..#.#.. ...#... ..#.#.. .......
+    ..##### ###.### ..##### ###.### ...####
+    ###.... ###.... ###.... ....... ####...
+    ..#.### ####### ..#.### ####### ...####
+    ..#.#.. ....... ..#.#.. ...#... .......
+    ..#.#.. ....... ..#.#.. ...#... .......
+    """
+}
+
 // What an edge with this arm should look like: the middle of a plain line, or nothing.
 fn plain_edge(cell: Cell, arm: Arm, length: Int) -> List<u8> {
   light = cell.light
@@ -97,23 +115,45 @@ test "every junction's edges are right in the smallest cells" {
 
 fn ink_regions(bitmap: Bitmap) -> Int { count_regions(bitmap, coverage => coverage > 0) }
 
-test "every junction's arms are joined" {
-  cell = each(Cell(1, 1), Cell(2, 3), Cell(4, 7), Cell(5, 5), Cell(6, 9), Cell(9, 8, 2))
-  for arms in every_solid_junction() {
-    all = [arms.left, arms.right, arms.up, arms.down]
-    regions = ink_regions(draw(cell, :lines(arms)))
-    doubles = if cell.separates_doubles() { all.count(arm => arm is :double) } else { 0 }
-    singles = all.count(arm => arm is not :absent) - doubles
-
-    // Each double arm's two strokes pair up with its neighbors', unless something ties them.
-    if doubles == 0 {
-      expect regions == min(singles, 1)
-    } else if singles == 0 {
-      expect regions == max(doubles, 2)
-    } else {
-      expect 1 <= regions <= doubles
-    }
+// How many pieces of ink a junction should have, and how many closed channels.
+fn pieces_and_channels(cell: Cell, arms: Arms) -> (Int, Int) {
+  all = [arms.left, arms.right, arms.up, arms.down]
+  doubles = if cell.separates_doubles() { all.count(arm => arm is :double) } else { 0 }
+  singles = all.count(arm => arm is not :absent) - doubles
+  match (doubles, singles) {
+    (0, _) => (min(singles, 1), 0)
+    (1, 0) => (2, 0)  // Two strokes, open at the end.
+    (1, _) => (1, 1)  // A single arm ties them, as in ╡.
+    (2, 2) if is_crossing(arms) => (1, 2)
+    else => (doubles, 1)  // Each stroke pairs up with a neighbor's, as in ╬ and ╢.
   }
+}
+
+// As in ╪ and ╫.
+fn is_crossing(arms: Arms) -> Bool {
+  (arms.left, arms.right) is (:double, :double) or (arms.up, arms.down) is (:double, :double)
+}
+
+// A stroke that stops short adds a piece of ink, and lets two regions of background run together.
+// One that goes too far joins two pieces, and cuts a channel in two.
+fn expect_no_holes(cell: Cell, arms: Arms) {
+  bitmap = draw(cell, :lines(arms))
+  (pieces, channels) = pieces_and_channels(cell, arms)
+  expect (arms, ink_regions(bitmap)) == (arms, pieces)
+  if cell.has_margins() {
+    arm_count = [arms.left, arms.right, arms.up, arms.down].count(arm => arm is not :absent)
+    expect (arms, count_regions(bitmap, coverage => coverage == 0))
+      == (arms, max(arm_count, 1) + channels)
+  }
+}
+
+test "every junction's arms are joined, and its channels are open" {
+  cell = each(Cell(1, 1), Cell(2, 3), Cell(4, 7), Cell(5, 5), Cell(6, 9), Cell(9, 8, 2))
+  for arms in every_solid_junction() { expect_no_holes(cell, arms) }
+}
+
+test "a junction has no holes at any size" (sizes: Sizes, number: u8) {
+  expect_no_holes(sizes.cell(), every_solid_junction()[number])
 }
 
 test "double arms share one open channel" (sizes: Sizes) {
