@@ -1,19 +1,26 @@
 // The package's rules, stated about the bitmaps that its users get. Users can't import this file.
+
+part proved/junctions
+
 import ./seamless { Arm, Arms, Block, Cell, Glyph, Line, Shade, draw }
 import ./drawing/arcs
 import ./drawing/lines { Side }
 import ./drawing/shades { pattern }
 
+// Two strokes, the gap between them and a blank pixel on each side have to fit both ways.
+spec fn has_room_for_doubles(cell: Cell) -> Bool {
+  3 * cell.light + 2 <= cell.width and 3 * cell.light + 2 <= cell.height
+}
+
 // Whether a line has ink at this position across a cell. It's centered, to the pixel above or to
 // the left.
 spec fn is_on_line(cell: Cell, line: Line?, length: Int, at: Int) -> Bool {
-  has_room = 3 * cell.light + 2 <= cell.width and 3 * cell.light + 2 <= cell.height
   is_in_light = is_in_middle(cell.light, length, at)
   match line {
     none => false
     some(:light) => is_in_light
     some(:heavy) => is_in_middle(cell.heavy, length, at)
-    some(:double) => if has_room {
+    some(:double) => if has_room_for_doubles(cell) {
       is_in_middle(3 * cell.light, length, at) and not is_in_light
     } else {
       is_in_light
@@ -138,7 +145,7 @@ spec fn is_made_light(arm: Arm, light: Arm) -> Bool {
 
 // Its companion is `an_edge_shows_its_own_arm`, by which any larger cell has two separate strokes.
 pub proof fn small_cells_draw_doubles_light(cell: Cell, arms: Arms, light: Arms, x: Int, y: Int) {
-  require cell.width < 3 * cell.light + 2 or cell.height < 3 * cell.light + 2
+  require not has_room_for_doubles(cell)
   require is_made_light(arms.left, light.left), is_made_light(arms.right, light.right)
   require is_made_light(arms.up, light.up), is_made_light(arms.down, light.down)
   require 0 <= x < cell.width, 0 <= y < cell.height

@@ -17,7 +17,7 @@ pub type Cell {
   pub readonly height: Pixels,
   pub readonly light: Pixels,
   pub readonly heavy: Pixels,
-} where light <= heavy <= thickest_line(width, height)
+} where light <= heavy <= min(3 * light, thickest_line(width, height))
 
 // A line leaves a blank pixel on each side if it can, so that it never touches the cell beside it.
 fn thickest_line(width: Pixels, height: Pixels) -> Pixels { max(1, min(width, height) - 2) }

@@ -29,6 +29,15 @@ spec fn is_in_gap(cell: Cell, approach: Approach, x: Int, y: Int) -> Bool {
   }
 }
 
+// Whether `draw` inks a pixel for the arm on this side, and whether it then cuts a gap there.
+pub spec fn is_drawn_by(cell: Cell, wanted: Arms, side: Side, x: Int, y: Int) -> Bool {
+  is_on_arm(cell, approach_from(side, fitted(cell, wanted)), x, y)
+}
+
+pub spec fn is_cut_by(cell: Cell, wanted: Arms, side: Side, x: Int, y: Int) -> Bool {
+  is_in_gap(cell, approach_from(side, fitted(cell, wanted)), x, y)
+}
+
 // Whether a pixel is in the cell's outermost row or column on this side.
 pub spec fn is_on_edge(cell: Cell, side: Side, x: Int, y: Int) -> Bool {
   0 <= x < cell.width and 0 <= y < cell.height and match side {
