@@ -22,7 +22,8 @@
 - A line that can't be centered is half a pixel above or left of the center.
 - A single arm stops at the outside of a double line that it runs into (╢), unless another single arm carries it on (╫).
 - A cell has as many of a dashed line's gaps as fit with ink on both sides, so ┈ looks like ┄ at 8 pixels wide, and both are solid under 3. A junction is never cut by a gap.
-- An arc has the largest radius that leaves a straight pixel at each edge. Under 3 pixels it's a square corner. Arcs and diagonals are antialiased, so the one-pixel gap of a double arc is partly gray. Nothing else is.
+- The four arcs share the largest radius that leaves each of them a straight pixel at its edges. Under 3 pixels an arc is a square corner.
+- Arcs and diagonals are antialiased, and nothing else is. A double arc still has a channel of blank pixels, so one-pixel strokes are a little more jagged than a light arc.
 - The middle pixel of an odd cell goes to the lower or right half. A block of an eighth keeps at least a pixel, unless the cell has only one.
 - Shades repeat every two pixels, at any zoom.
 - `Grid.of_text` gives wide characters two cells and combining marks none, and has a tab stop every 8 columns.

@@ -76,23 +76,53 @@ pub fn draw(cell: Cell, corner: Corner, line: Line) -> Bitmap {
   fill(edit bitmap, Rect { x: left, y: down.tail }, solid)
   fill(edit bitmap, Rect { x: right, y: down.tail }, solid)
 
-  inner = F64(inner_radius)
-  outer = inner + F64(cell.thickness(line))
-  stroke = F64(upper.end - upper.start)
-  draw_curve(edit bitmap, across, down, Rings { inner, outer, stroke })
+  rings = Rings {
+    inner: inner_radius,
+    thickness: cell.thickness(line),
+    stroke: upper.end - upper.start,
+  }
+
+  draw_curve(edit bitmap, across, down, rings)
   bitmap
 }
 
-// Ink lies between two radii, apart from what's further than `stroke` from both of them, which is a
-// double line's gap.
-data Rings { inner: F64, outer: F64, stroke: F64 }
+// Ink lies in a ring of this thickness, apart from what's further than `stroke` from both of its
+// sides, which is a double line's gap.
+data Rings { inner: Size, thickness: Pixels, stroke: Pixels }
+
+// The faintest that a one-pixel stroke may be where it borders its channel.
+const faintest_wall: u8 = 64
 
 // The coverage of the pixel whose top left corner is this far from the circles' center.
+//
+// Antialiasing alone would run a double line's thin strokes together, as a gap that falls between
+// two pixels leaves both half inked. So a channel of whole pixels is kept blank. That takes some of
+// a one-pixel stroke too, which then goes around it.
 fn Rings.coverage(self, x: Int, y: Int) -> u8 {
+  if @stroke == @thickness { return @antialiased(x, y) }
+  if @is_near_middle(x, y, 0) { return blank }
+  is_wall = @stroke == 1 and @is_near_middle(x, y, 1)
+  max(@antialiased(x, y), if is_wall { faintest_wall } else { blank })
+}
+
+// Whether the circle down the middle of the ring touches a pixel, or a margin around it.
+fn Rings.is_near_middle(self, x: Int, y: Int, margin: Int) -> Bool {
+  // These count the pixels between this one and the center. Radii are doubled, to keep them whole.
+  (across, down) = (max(x, -x - 1), max(y, -y - 1))
+  nearest = squared_length(max(across - margin, 0), max(down - margin, 0))
+  furthest = squared_length(across + 1 + margin, down + 1 + margin)
+  diameter = 2 * @inner + @thickness
+  4 * nearest <= diameter * diameter <= 4 * furthest
+}
+
+fn squared_length(x: Int, y: Int) -> Int { x * x + y * y }
+
+fn Rings.antialiased(self, x: Int, y: Int) -> u8 {
   (dx, dy) = (F64(x) + 0.5, F64(y) + 0.5)
   radius = (dx * dx + dy * dy).sqrt()
-  gap = share_between(radius, @inner + @stroke, @outer - @stroke)
-  coverage_of(share_between(radius, @inner, @outer) - gap)
+  (inner, outer, stroke) = (F64(@inner), F64(@inner + @thickness), F64(@stroke))
+  gap = share_between(radius, inner + stroke, outer - stroke)
+  coverage_of(share_between(radius, inner, outer) - gap)
 }
 
 fn draw_curve(edit bitmap: Bitmap, x: Bend, y: Bend, rings: Rings) {

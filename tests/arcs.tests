@@ -40,16 +40,35 @@ test "an arc is one unbroken stroke, or two if it's double" {
     for height in [1, 2, 3, 4, 5, 8, 17] {
       cell = Cell(width, height, stroke)
       regions = count_regions(draw(cell, :arc(corner, line)), coverage => coverage >= 64)
-      if cell.drawn_as(line) is not :double {
-        expect regions == 1
-      } else if cell.light > 1 {
-        expect regions == 2
-      } else {
-        // A curved gap of one pixel can fall between two pixels, and leave both half inked.
-        expect 1 <= regions <= 2
-      }
+      expect (width, height, regions)
+        == (width, height, if cell.drawn_as(line) is :double { 2 } else { 1 })
     }
   }
+}
+
+test "a double arc has a blank channel from end to end, between two unbroken strokes" {
+  corner = each(Corner.all)
+  stroke = each(1..=4)
+  for size in 3 * stroke + 2..=60 {
+    bitmap = draw(Cell(size, size + size % 3, stroke), :arc(corner, :double))
+    expect (size, count_regions(bitmap, coverage => coverage >= 64)) == (size, 2)
+
+    // Not even faint ink joins the strokes, and the channel is apart from the inside and outside.
+    expect (size, count_regions(bitmap, coverage => coverage > 0)) == (size, 2)
+    expect (size, count_regions(bitmap, coverage => coverage == 0)) == (size, 3)
+  }
+}
+
+test "a double arc's one-pixel strokes go around its channel" {
+  expect side_by_side(Corner.all.map(corner => draw(Cell(7, 7), :arc(corner, :double)))) == """
+    ....... ....... ..#.#.. ..#.#..
+    ....... ....... ..+.++. .++.+..
+    ...+++# #+++... ..+..+# #+..+..
+    ..++... ...++.. ..++... ...++..
+    ..+..+# #+..+.. ...+++# #+++...
+    ..+.++. .++.+.. ....... .......
+    ..#.#.. ..#.#.. ....... .......
+    """
 }
 
 test "a curve's coverage is close to its sampled area" {
