@@ -2,7 +2,7 @@
 
 part proved/junctions
 
-import ./seamless { Arm, Arms, Block, Cell, Glyph, Line, Shade, draw }
+import ./seamless { Arm, Arms, Block, Cell, Corner, Glyph, Line, Shade, draw }
 import ./drawing/arcs
 import ./drawing/lines { Side }
 import ./drawing/shades { pattern }
@@ -151,6 +151,12 @@ pub proof fn small_cells_draw_doubles_light(cell: Cell, arms: Arms, light: Arms,
   require 0 <= x < cell.width, 0 <= y < cell.height
 
   claim draw(cell, :lines(arms)).at(x, y) == draw(cell, :lines(light)).at(x, y)
+}
+
+pub proof fn small_cells_draw_double_arcs_light(cell: Cell, corner: Corner, x: Int, y: Int) {
+  require not has_room_for_doubles(cell), 0 <= x < cell.width, 0 <= y < cell.height
+
+  claim draw(cell, :arc(corner, :double)).at(x, y) == draw(cell, :arc(corner, :light)).at(x, y)
 }
 
 // Whether one coverage is solid and the other is blank.

@@ -3,6 +3,8 @@
 // The curve stops at least a pixel short of the cell's edges. So an edge has only the tail, which
 // is the same whole pixels as any other arm.
 
+part arcs_proofs
+
 import ./bitmap { Bitmap, Rect, Span, blank, coverage_of, fill, set, solid }
 import ./cell { Cell, Line, Pixels, band, strokes }
 import ./lines { Arms, Side, is_level_with_arm, is_on_edge, solid_arm }
@@ -26,8 +28,12 @@ pub fn arms_of(corner: Corner, line: Line) -> Arms {
   }
 }
 
+// A distance within a cell, and one that may go either way.
+type Distance = Int where 0 <= it <= 65_535
+type Offset = Int where -65_535 <= it <= 65_535
+
 // How an arc is laid out along one axis. The circle's center is where the curve meets the tail.
-data Bend { curve: Span, tail: Span, center: Size }
+data Bend { curve: Span, tail: Span, center: Distance }
 
 fn bend(span: Span, length: Pixels, inner_radius: Size, goes_forward: Bool) -> Bend {
   if goes_forward {
@@ -39,14 +45,25 @@ fn bend(span: Span, length: Pixels, inner_radius: Size, goes_forward: Bool) -> B
   }
 }
 
+// All four corners get the same radius, which is the largest that leaves each of them its tails.
+fn lay_out(cell: Cell, corner: Corner, line: Line) -> (Bend, Bend, Rings) {
+  require cell.has_margins()
+
+  columns = band(cell, line, cell.width)
+  rows = band(cell, line, cell.height)
+  inner = min(columns.start, rows.start) - 1
+  (stroke, _) = strokes(cell, line, cell.height)
+  (
+    bend(columns, cell.width, inner, corner.goes_right),
+    bend(rows, cell.height, inner, corner.goes_down),
+    Rings { inner, thickness: cell.thickness(line), stroke: stroke.end - stroke.start },
+  )
+}
+
 pub fn draw(cell: Cell, corner: Corner, line: Line) -> Bitmap {
   claim result.width == cell.width and result.height == cell.height
-  claim if not cell.has_margins() {
-    every y in 0..cell.height {
-      every x in 0..cell.width {
-        result.at(x, y) == lines.coverage(cell, arms_of(corner, line), x, y)
-      }
-    }
+  claim every y in 0..cell.height {
+    every x in 0..cell.width { result.at(x, y) == coverage(cell, corner, line, x, y) }
   }
 
   // The edges have the ends of the square corner's arms, and nothing else.
@@ -61,13 +78,7 @@ pub fn draw(cell: Cell, corner: Corner, line: Line) -> Bitmap {
 
   if not cell.has_margins() { return lines.draw(cell, arms_of(corner, line)) }
 
-  // All four corners get the same radius, which is the largest that leaves each of them its tails.
-  columns = band(cell, line, cell.width)
-  rows = band(cell, line, cell.height)
-  inner_radius = min(columns.start, rows.start) - 1
-  across = bend(columns, cell.width, inner_radius, corner.goes_right)
-  down = bend(rows, cell.height, inner_radius, corner.goes_down)
-
+  (across, down, rings) = lay_out(cell, corner, line)
   var bitmap = Bitmap.new(cell.width, cell.height)
   (upper, lower) = strokes(cell, line, cell.height)
   fill(edit bitmap, Rect { x: across.tail, y: upper }, solid)
@@ -76,19 +87,13 @@ pub fn draw(cell: Cell, corner: Corner, line: Line) -> Bitmap {
   fill(edit bitmap, Rect { x: left, y: down.tail }, solid)
   fill(edit bitmap, Rect { x: right, y: down.tail }, solid)
 
-  rings = Rings {
-    inner: inner_radius,
-    thickness: cell.thickness(line),
-    stroke: upper.end - upper.start,
-  }
-
   draw_curve(edit bitmap, across, down, rings)
   bitmap
 }
 
 // Ink lies in a ring of this thickness, apart from what's further than `stroke` from both of its
 // sides, which is a double line's gap.
-data Rings { inner: Size, thickness: Pixels, stroke: Pixels }
+data Rings { inner: Distance, thickness: Pixels, stroke: Pixels }
 
 // The faintest that a one-pixel stroke may be where it borders its channel.
 const faintest_wall: u8 = 64
@@ -98,7 +103,7 @@ const faintest_wall: u8 = 64
 // Antialiasing alone would run a double line's thin strokes together, as a gap that falls between
 // two pixels leaves both half inked. So a channel of whole pixels is kept blank. That takes some of
 // a one-pixel stroke too, which then goes around it.
-fn Rings.coverage(self, x: Int, y: Int) -> u8 {
+fn Rings.coverage(self, x: Offset, y: Offset) -> u8 {
   if @stroke == @thickness { return @antialiased(x, y) }
   if @is_near_middle(x, y, 0) { return blank }
   is_wall = @stroke == 1 and @is_near_middle(x, y, 1)
@@ -106,7 +111,7 @@ fn Rings.coverage(self, x: Int, y: Int) -> u8 {
 }
 
 // Whether the circle down the middle of the ring touches a pixel, or a margin around it.
-fn Rings.is_near_middle(self, x: Int, y: Int, margin: Int) -> Bool {
+fn Rings.is_near_middle(self, x: Offset, y: Offset, margin: Distance) -> Bool {
   // These count the pixels between this one and the center. Radii are doubled, to keep them whole.
   (across, down) = (max(x, -x - 1), max(y, -y - 1))
   nearest = squared_length(max(across - margin, 0), max(down - margin, 0))
@@ -117,7 +122,7 @@ fn Rings.is_near_middle(self, x: Int, y: Int, margin: Int) -> Bool {
 
 fn squared_length(x: Int, y: Int) -> Int { x * x + y * y }
 
-fn Rings.antialiased(self, x: Int, y: Int) -> u8 {
+fn Rings.antialiased(self, x: Offset, y: Offset) -> u8 {
   (dx, dy) = (F64(x) + 0.5, F64(y) + 0.5)
   radius = (dx * dx + dy * dy).sqrt()
   (inner, outer, stroke) = (F64(@inner), F64(@inner + @thickness), F64(@stroke))
@@ -126,19 +131,18 @@ fn Rings.antialiased(self, x: Int, y: Int) -> u8 {
 }
 
 fn draw_curve(edit bitmap: Bitmap, x: Bend, y: Bend, rings: Rings) {
-  spec area = Rect { x: x.curve, y: y.curve }
-  claim is_same_outside(area, old bitmap, bitmap)
+  require x.curve.end <= bitmap.width <= 65_535, y.curve.end <= bitmap.height <= 65_535
+
+  claim is_drawn_up_to(bitmap, old bitmap, x, y, rings, 0, y.curve.end)
 
   for row in y.curve.start..y.curve.end {
+    invariant is_drawn_up_to(bitmap, old bitmap, x, y, rings, 0, row)
+
     for column in x.curve.start..x.curve.end {
+      invariant is_drawn_up_to(bitmap, old bitmap, x, y, rings, column, row)
+
       set(edit bitmap, column, row, rings.coverage(column - x.center, row - y.center))
     }
-  }
-}
-
-spec fn is_same_outside(area: Rect, a: Bitmap, b: Bitmap) -> Bool {
-  a.width == b.width and a.height == b.height and every y in 0..a.height {
-    every x in 0..a.width { area.has(x, y) or a.at(x, y) == b.at(x, y) }
   }
 }
 

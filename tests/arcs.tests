@@ -100,3 +100,14 @@ test "a double arc falls back with the other double lines" (corner: Corner) {
   cell = each(Cell(4, 20), Cell(20, 4), Cell(2, 2), Cell(7, 20, 2))
   expect draw(cell, :arc(corner, :double)) == draw(cell, :arc(corner, :light))
 }
+
+test "an arc is drawn light in just the cells where a straight double line is" (
+  sizes: Sizes,
+  corner: Corner,
+) {
+  cell = sizes.cell()
+  is_straight_light =
+    draw(cell, :lines(Arms { up: :double })) == draw(cell, :lines(Arms { up: :light }))
+  expect (draw(cell, :arc(corner, :double)) == draw(cell, :arc(corner, :light)))
+    == is_straight_light
+}
