@@ -1,9 +1,9 @@
 // The package's rules, stated about the bitmaps that its users get. Users can't import this file.
 
-part proved/junctions
+part proved/arcs, proved/junctions
 
 import ./seamless { Arm, Arms, Block, Cell, Corner, Glyph, Line, Shade, draw }
-import ./drawing/arcs
+import ./drawing/arcs { Rings, is_beyond, is_touched, is_within }
 import ./drawing/lines { Side }
 import ./drawing/shades { pattern }
 

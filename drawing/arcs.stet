@@ -28,12 +28,16 @@ pub fn arms_of(corner: Corner, line: Line) -> Arms {
   }
 }
 
-// A distance within a cell, and one that may go either way.
-type Distance = Int where 0 <= it <= 65_535
-type Offset = Int where -65_535 <= it <= 65_535
+// A distance within a cell.
+pub type Distance = Int where 0 <= it <= 65_535
 
 // How an arc is laid out along one axis. The circle's center is where the curve meets the tail.
 data Bend { curve: Span, tail: Span, center: Distance }
+
+// How many whole pixels lie between a pixel and the center.
+fn Bend.steps_to(self, at: Distance) -> Distance {
+  if at >= @center { at - @center } else { @center - 1 - at }
+}
 
 fn bend(span: Span, length: Pixels, inner_radius: Size, goes_forward: Bool) -> Bend {
   if goes_forward {
@@ -93,17 +97,17 @@ pub fn draw(cell: Cell, corner: Corner, line: Line) -> Bitmap {
 
 // Ink lies in a ring of this thickness, apart from what's further than `stroke` from both of its
 // sides, which is a double line's gap.
-data Rings { inner: Distance, thickness: Pixels, stroke: Pixels }
+pub data Rings { inner: Distance, thickness: Pixels, stroke: Pixels }
 
 // The faintest that a one-pixel stroke may be where it borders its channel.
 const faintest_wall: u8 = 64
 
-// The coverage of the pixel whose top left corner is this far from the circles' center.
+// The coverage of the pixel whose nearest corner is this far from the circles' center.
 //
 // Antialiasing alone would run a double line's thin strokes together, as a gap that falls between
 // two pixels leaves both half inked. So a channel of whole pixels is kept blank. That takes some of
 // a one-pixel stroke too, which then goes around it.
-fn Rings.coverage(self, x: Offset, y: Offset) -> u8 {
+pub fn Rings.coverage(self, x: Distance, y: Distance) -> u8 {
   if @stroke == @thickness { return @antialiased(x, y) }
   if @is_near_middle(x, y, 0) { return blank }
   is_wall = @stroke == 1 and @is_near_middle(x, y, 1)
@@ -111,23 +115,26 @@ fn Rings.coverage(self, x: Offset, y: Offset) -> u8 {
 }
 
 // Whether the circle down the middle of the ring touches a pixel, or a margin around it.
-fn Rings.is_near_middle(self, x: Offset, y: Offset, margin: Distance) -> Bool {
-  // These count the pixels between this one and the center. Radii are doubled, to keep them whole.
-  (across, down) = (max(x, -x - 1), max(y, -y - 1))
-  nearest = squared_length(max(across - margin, 0), max(down - margin, 0))
-  furthest = squared_length(across + 1 + margin, down + 1 + margin)
+fn Rings.is_near_middle(self, x: Distance, y: Distance, margin: Distance) -> Bool {
+  nearest = squared_length(max(x - margin, 0), max(y - margin, 0))
+  furthest = squared_length(x + 1 + margin, y + 1 + margin)
   diameter = 2 * @inner + @thickness
   4 * nearest <= diameter * diameter <= 4 * furthest
 }
 
 fn squared_length(x: Int, y: Int) -> Int { x * x + y * y }
 
-fn Rings.antialiased(self, x: Offset, y: Offset) -> u8 {
-  (dx, dy) = (F64(x) + 0.5, F64(y) + 0.5)
-  radius = (dx * dx + dy * dy).sqrt()
+fn Rings.antialiased(self, x: Distance, y: Distance) -> u8 {
+  radius = radius_at(x, y)
   (inner, outer, stroke) = (F64(@inner), F64(@inner + @thickness), F64(@stroke))
   gap = share_between(radius, inner + stroke, outer - stroke)
   coverage_of(share_between(radius, inner, outer) - gap)
+}
+
+// How far a pixel's center is from the circles'.
+fn radius_at(x: Distance, y: Distance) -> F64 {
+  (dx, dy) = (F64(x) + 0.5, F64(y) + 0.5)
+  (dx * dx + dy * dy).sqrt()
 }
 
 fn draw_curve(edit bitmap: Bitmap, x: Bend, y: Bend, rings: Rings) {
@@ -141,7 +148,7 @@ fn draw_curve(edit bitmap: Bitmap, x: Bend, y: Bend, rings: Rings) {
     for column in x.curve.start..x.curve.end {
       invariant is_drawn_up_to(bitmap, old bitmap, x, y, rings, column, row)
 
-      set(edit bitmap, column, row, rings.coverage(column - x.center, row - y.center))
+      set(edit bitmap, column, row, rings.coverage(x.steps_to(column), y.steps_to(row)))
     }
   }
 }

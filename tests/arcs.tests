@@ -1,4 +1,4 @@
-import seamless { Arm, Arms, Cell, Corner, Line, draw }
+import seamless { Arm, Arms, Bitmap, Cell, Corner, Line, draw }
 import ./helpers { Sizes, column_of, count_regions, row_of, side_by_side }
 
 test "╭ ╮ ╰ ╯ turn the right ways" {
@@ -71,21 +71,14 @@ test "a double arc's one-pixel strokes go around its channel" {
     """
 }
 
-test "a curve's coverage is close to its sampled area" {
-  // In this cell, each line's curve is centered on (20, 20), and has these inner and outer radii.
-  (line, rings) = each(
-    (Line.light, [(8.0, 11.0), (0.0, 0.0)]),
-    (Line.heavy, [(6.0, 13.0), (0.0, 0.0)]),
-    (Line.double, [(5.0, 8.0), (11.0, 14.0)]),
-  )
-
-  bitmap = draw(Cell(21, 21, 3), :arc(:top_left, line))
-  for y in 0..20 {
-    for x in 0..20 {
+// Expects the pixels above and left of a center to be close to the area that some rings cover.
+fn expect_rings(bitmap: Bitmap, center_x: Int, center_y: Int, rings: [(F64, F64)]) {
+  for y in 0..center_y {
+    for x in 0..center_x {
       var inside = 0
       for sample in 0..256 {
-        dx = F64(x - 20) + (F64(sample % 16) + 0.5) / 16.0
-        dy = F64(y - 20) + (F64(sample / 16) + 0.5) / 16.0
+        dx = F64(x - center_x) + (F64(sample % 16) + 0.5) / 16.0
+        dy = F64(y - center_y) + (F64(sample / 16) + 0.5) / 16.0
         radius = (dx * dx + dy * dy).sqrt()
         if rings.any(ring => ring.0 <= radius < ring.1) { inside += 1 }
       }
@@ -94,6 +87,24 @@ test "a curve's coverage is close to its sampled area" {
       expect (Int(bitmap.at(x, y)) - inside).abs() <= 20
     }
   }
+}
+
+test "a curve's coverage is close to its sampled area" {
+  // In this cell, each line's curve is centered on (20, 20), and has these inner and outer radii.
+  (line, rings) = each(
+    (Line.light, [(8.0, 11.0), (0.0, 0.0)]),
+    (Line.heavy, [(6.0, 13.0), (0.0, 0.0)]),
+    (Line.double, [(5.0, 8.0), (11.0, 14.0)]),
+  )
+
+  expect_rings(draw(Cell(21, 21, 3), :arc(:top_left, line)), 20, 20, rings)
+}
+
+test "the radius grows with the cell's shorter side" {
+  expect_rings(draw(Cell(10, 20), :arc(:top_left, :light)), 8, 13, [(3.0, 4.0)])
+  expect_rings(draw(Cell(24, 48), :arc(:top_left, :light)), 23, 35, [(10.0, 12.0)])
+  expect_rings(draw(Cell(48, 24), :arc(:top_left, :heavy)), 35, 23, [(9.0, 13.0)])
+  expect_rings(draw(Cell(90, 100), :arc(:top_left, :light)), 88, 93, [(39.0, 48.0)])
 }
 
 test "a double arc falls back with the other double lines" (corner: Corner) {
