@@ -11,13 +11,23 @@ const tab_stop = 8
 pub type Grid {
   pub readonly columns: Size,
   pub readonly rows: Size,
-  internal cells: List<u32>,
-  internal palette: List<Glyph?>,
+  internal readonly cells: List<u32>,
+  internal readonly palette: List<Glyph?>,
   numbers: Map<Glyph, u32>,
 } where cells.size == columns * rows
+  claim @palette.size >= 1 and @palette[0] is none
+  claim every number in @cells { number < @palette.size }
+  claim every glyph, number in @numbers {
+    number < @palette.size and @palette[number] == some(glyph)
+  }
 
 // Returns a grid of empty cells.
 pub fn Grid.new(columns: Size, rows: Size) -> Grid {
+  claim result.columns == columns and result.rows == rows
+  claim every row in 0..rows {
+    every column in 0..columns { result.get(column, row) is none }
+  }
+
   Grid {
     columns,
     rows,
@@ -64,12 +74,21 @@ fn lay_out(line: Str, place: fn(Size, Glyph)) -> Size {
 pub fn Grid.get(self, column: Int, row: Int) -> Glyph? {
   require 0 <= column < @columns, 0 <= row < @rows
 
+  claim never panics
+
   @palette[@cells[row * @columns + column]]
 }
 
 // Puts a glyph in a cell, or empties it.
 pub fn Grid.set(edit self, column: Int, row: Int, glyph: Glyph?) {
   require 0 <= column < @columns, 0 <= row < @rows
+
+  claim @columns == old @columns and @rows == old @rows
+  claim every y in 0..@rows {
+    every x in 0..@columns {
+      @get(x, y) == if x == column and y == row { glyph } else { (old self).get(x, y) }
+    }
+  }
 
   number = if glyph is some(shown) { @number_of(shown) } else { 0 }
   @cells[row * @columns + column] = number

@@ -1,4 +1,5 @@
 import seamless { Glyph, Grid, glyph_of }
+import ./helpers { every_glyph }
 
 // Shows each cell as the character of `known` that has its glyph, or as a dot.
 fn cells_of(text: Str) -> List<Text> {
@@ -40,5 +41,17 @@ test "a cell keeps the last glyph that was put in it" (steps: List<(Column, Row,
     for column in 0..3 {
       expect grid.get(column, row) == (model.get((column, row)) else none)
     }
+  }
+}
+
+test "a grid tells every glyph apart, both when it's new and when it has been seen" {
+  glyphs = every_glyph()
+  var grid = Grid(glyphs.size, 2)
+  for row in 0..2 {
+    for column, glyph in glyphs { grid.set(column, row, glyph) }
+  }
+
+  for column, glyph in glyphs {
+    expect grid.get(column, 0) == glyph and grid.get(column, 1) == glyph
   }
 }

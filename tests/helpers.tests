@@ -1,4 +1,4 @@
-import seamless { Bitmap, Cell }
+import seamless { Arm, Arms, Bitmap, Cell, Corner, Diagonal, Glyph, Line, Quadrants, Shade }
 
 // Generated sizes are kept small, since a test looks at every pixel. Strokes can be too thick to
 // fit.
@@ -8,6 +8,40 @@ pub data Sizes { width: Length, height: Length, stroke: Stroke? }
 
 pub fn Sizes.cell(self) -> Cell {
   if @stroke is some(stroke) { Cell(@width, @height, stroke) } else { Cell(@width, @height) }
+}
+
+// Every glyph that there is, most of which Unicode has no character for.
+pub fn every_glyph() -> List<Glyph> {
+  var arms: List<Arm> = [:absent, :light, :heavy, :double], glyphs = List<Glyph>()
+  for line in Line.all {
+    for count in 2..=4 { arms.push(:dashed(line, count)) }
+    for corner in Corner.all { glyphs.push(:arc(corner, line)) }
+  }
+
+  for left in arms {
+    for right in arms {
+      for up in arms {
+        for down in arms { glyphs.push(:lines(Arms { left, right, up, down })) }
+      }
+    }
+  }
+
+  for n in 0..=8 {
+    glyphs.extend([:block(:upper(n)), :block(:lower(n)), :block(:left(n)), :block(:right(n))])
+  }
+
+  for bits in 0..16 {
+    glyphs.push(:block(:quadrants(Quadrants {
+      upper_left: (bits & 1) != 0,
+      upper_right: (bits & 2) != 0,
+      lower_left: (bits & 4) != 0,
+      lower_right: (bits & 8) != 0,
+    })))
+  }
+
+  for diagonal in Diagonal.all { glyphs.push(:diagonal(diagonal)) }
+  for shade in Shade.all { glyphs.push(:shade(shade)) }
+  glyphs
 }
 
 pub fn row_of(bitmap: Bitmap, y: Int) -> List<u8> {

@@ -1,6 +1,6 @@
 import random
 import seamless { Bitmap, Cell, Diagonal, Glyph, Grid, Shade, draw, joint, paint, repaint }
-import ./helpers { Sizes, count_regions, falling_line_coverage, is_rounded }
+import ./helpers { Sizes, count_regions, every_glyph, falling_line_coverage, is_rounded }
 
 type Count = Int where 0 <= it <= 5
 type Offset = Int where -3 <= it <= 3
@@ -80,6 +80,16 @@ test "painting matches the plain version at every width" {
     cell = Cell(width, 3)
     expect paint(cell, grid) == plain_paint(cell, grid, 0, 0)
   }
+}
+
+test "a grid with every glyph shows each in its own cell" {
+  glyphs = every_glyph()
+  var grid = Grid(171, glyphs.size.ceil_div(171))
+  for i, glyph in glyphs { grid.set(i % 171, i / 171, glyph) }
+
+  cell = Cell(9, 9)
+  is_same = paint(cell, grid) == plain_paint(cell, grid, 0, 0)
+  expect is_same
 }
 
 test "repainting leaves nothing of the last picture" (
