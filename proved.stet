@@ -1,10 +1,13 @@
 // The package's rules, stated about the bitmaps that its users get. Users can't import this file.
 
-part proved/arcs, proved/junctions
+part proved/arcs, proved/junctions, proved/painting
 
-import ./seamless { Arm, Arms, Block, Cell, Corner, Glyph, Line, Shade, draw }
+import ./seamless {
+  Arm, Arms, Bitmap, Block, Cell, Corner, Glyph, Grid, Line, Shade, draw, paint, repaint,
+}
 import ./drawing/arcs { Rings, is_beyond, is_touched, is_within }
 import ./drawing/lines { Side }
+import ./drawing/painting { joint_pixel }
 import ./drawing/shades { pattern }
 
 // Two strokes, the gap between them and a blank pixel on each side have to fit both ways.

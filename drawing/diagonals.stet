@@ -64,6 +64,9 @@ pub fn draw(cell: Cell, diagonal: Diagonal) -> Bitmap {
 //
 // The corner is at the bitmap's center, and it reaches no further than the four cells.
 pub fn joint(cell: Cell, diagonal: Diagonal) -> Bitmap {
+  claim result.width % 2 == 0 and 2 <= result.width <= 2 * cell.width
+  claim result.height % 2 == 0 and 2 <= result.height <= 2 * cell.height
+
   slope = slope_of(cell)
   half_width = (slope.half_thickness / (2.0 * slope.height)).ceil().to_int_clamped(1, cell.width)
   half_height = (slope.half_thickness / (2.0 * slope.width)).ceil().to_int_clamped(1, cell.height)

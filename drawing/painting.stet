@@ -3,10 +3,12 @@
 // Each glyph is drawn once, as a tile. The picture is then written from top to bottom, a line of
 // pixels at a time, by copying from the tiles.
 
+part painting_proofs
+
 import ./bitmap { Bitmap, blank, darken }
 import ./cell { Cell, Pixels }
-import ./diagonals { joint }
-import ./glyph as glyphs
+import ./diagonals { Diagonal, joint }
+import ./glyph as glyphs { Glyph }
 import ./grid { Grid }
 
 // A shade looks different in odd and even columns, and in odd and even rows.
@@ -20,10 +22,20 @@ const longest_copy = 32
 type Tiles { pixels: List<u8>, starts: List<Size?> }
 
 fn Tiles.start_of(edit self, cell: Cell, grid: Grid, number: u32, phase: Size) -> Size {
+  proved require @is_valid(cell, grid), number < grid.palette.size, phase < phases
+  claim never panics
+  claim @is_valid(cell, grid) and (old @pixels).is_prefix_of(@pixels)
+  claim has_tile(@pixels, result, cell, grid.palette[number], phase)
+
   @starts[Int(number) * phases + phase] else @add(cell, grid, number, phase)
 }
 
 fn Tiles.add(edit self, cell: Cell, grid: Grid, number: u32, phase: Size) -> Size {
+  proved require @is_valid(cell, grid), number < grid.palette.size, phase < phases
+  claim never panics
+  claim @is_valid(cell, grid) and (old @pixels).is_prefix_of(@pixels)
+  claim has_tile(@pixels, result, cell, grid.palette[number], phase)
+
   start = @pixels.size
   entry = grid.palette[number]
   if entry is some(glyph) {
@@ -43,24 +55,57 @@ fn Tiles.add(edit self, cell: Cell, grid: Grid, number: u32, phase: Size) -> Siz
 }
 
 pub fn paint(edit picture: Bitmap, cell: Cell, grid: Grid, first_column: Int, first_row: Int) {
+  claim is_size_of(picture, cell, grid)
+  claim every y in 0..picture.height {
+    every x in 0..picture.width {
+      own = own_pixel(cell, grid, first_column, first_row, x, y)
+      picture.at(x, y) == max(own, joints_before(cell, grid, 0, grid.rows, x, y))
+    }
+  }
+
   (width, height) = (grid.columns * cell.width, grid.rows * cell.height)
   if picture.width != width or picture.height != height { picture = Bitmap.new(width, height) }
   if picture.pixels.is_empty() { return }
+  copy_tiles(edit picture, cell, grid, first_column, first_row)
+  join_diagonals(edit picture, cell, grid)
+}
+
+fn copy_tiles(edit picture: Bitmap, cell: Cell, grid: Grid, first_column: Int, first_row: Int) {
+  proved require is_size_of(picture, cell, grid), grid.columns > 0
+  claim never panics
+  claim is_size_of(picture, cell, grid)
+  claim has_own_pixels(picture, cell, grid, first_column, first_row, picture.height)
 
   var tiles = Tiles { pixels: [], starts: List.filled(grid.palette.size * phases, none) }
   var starts = List<Size>()
   for row in 0..grid.rows {
+    invariant is_size_of(picture, cell, grid) and tiles.is_valid(cell, grid)
+    invariant has_own_pixels(picture, cell, grid, first_column, first_row, row * cell.height)
+
     starts.clear()
     row_phase = (first_row.floor_mod(2) + row) % 2 * 2
     for column, number in grid.cells.chunk(row, grid.columns) {
+      invariant tiles.is_valid(cell, grid) and starts.size == column
+      invariant every i, start in starts {
+        has_tile(
+          tiles.pixels,
+          start,
+          cell,
+          grid.get(i, row),
+          phase_of(first_column + i, first_row + row),
+        )
+      }
+
       phase = row_phase + (first_column.floor_mod(2) + column) % 2
       starts.push(tiles.start_of(cell, grid, number, phase))
     }
 
-    copy_row(edit picture.pixels[row * cell.height * width..], tiles.pixels, starts, cell)
+    spec before = picture
+    copy_row(edit picture.pixels[row * cell.height * picture.width..], tiles.pixels, starts, cell)
+    proof row_is_copied(
+      picture, before, cell, grid, first_column, first_row, row, tiles.pixels, starts,
+    )
   }
-
-  join_diagonals(edit picture, cell, grid)
 }
 
 // Writes one row of cells to the start of `out`, and may overwrite what follows it.
@@ -69,8 +114,18 @@ pub fn paint(edit picture: Bitmap, cell: Cell, grid: Grid, first_column: Int, fi
 // copy takes too much, and the next copy covers the excess. The picture's last pixels have no room
 // for that.
 fn copy_row(edit out: [u8], tiles: [u8], starts: [Size], cell: Cell) {
+  proved require starts.size > 0, cell.height * (starts.size * cell.width) <= out.size
+  proved require every start in starts {
+    start + cell.width * cell.height + longest_copy <= tiles.size
+  }
+
+  claim never panics
+  claim has_lines(out, tiles, starts, cell, cell.height)
+
   line_size = starts.size * cell.width
   for y in 0..cell.height {
+    invariant has_lines(out, tiles, starts, cell, y)
+
     edit rest = out[y * line_size..]
     source = tiles[y * cell.width..]
     if cell.width > longest_copy or rest.size < line_size + longest_copy {
@@ -84,8 +139,16 @@ fn copy_row(edit out: [u8], tiles: [u8], starts: [Size], cell: Cell) {
 }
 
 inline fn copy_line(edit out: [u8], tiles: [u8], starts: [Size], width: Pixels, size: Pixels) {
+  proved require width <= size, starts.size * width + size - width <= out.size
+  proved require every start in starts { start + size <= tiles.size }
+  claim never panics
+  claim every x in 0..starts.size * width { out[x] == tiles[starts[x / width] + x % width] }
+
   var at: Size = 0
-  for start in starts {
+  for column, start in starts {
+    invariant at == column * width
+    invariant every x in 0..at { out[x] == tiles[starts[x / width] + x % width] }
+
     out[at..at + size].copy_from(tiles[start..start + size])
     at += width
   }
@@ -93,27 +156,64 @@ inline fn copy_line(edit out: [u8], tiles: [u8], starts: [Size], width: Pixels, 
 
 // Adds a joint at each corner where a diagonal runs on into the next cell.
 fn join_diagonals(edit picture: Bitmap, cell: Cell, grid: Grid) {
+  proved require is_size_of(picture, cell, grid)
+  claim never panics
+  claim is_size_of(picture, cell, grid)
+  claim has_joints(picture, old picture, cell, grid, 0, grid.rows)
+
   if not grid.palette.any(entry => entry is some(:diagonal(_))) { return }
   falls = grid.palette.map(entry => entry is some(:diagonal(diagonal)) and diagonal.falls)
   rises = grid.palette.map(entry => entry is some(:diagonal(diagonal)) and diagonal.rises)
   (falling, rising) = (joint(cell, :falling), joint(cell, :rising))
   for row in 1..grid.rows {
+    invariant is_size_of(picture, cell, grid)
+    invariant has_joints(picture, old picture, cell, grid, 0, row)
+
     above = grid.cells.chunk(row - 1, grid.columns)
     below = grid.cells.chunk(row, grid.columns)
     for column in 1..grid.columns {
+      invariant is_size_of(picture, cell, grid)
+      invariant has_joints(picture, old picture, cell, grid, column, row)
+
+      spec before = picture
       (x, y) = (column * cell.width, row * cell.height)
       if falls[above[column - 1]] and falls[below[column]] {
         add_joint(edit picture, falling, x, y)
       }
 
       if rises[below[column - 1]] and rises[above[column]] { add_joint(edit picture, rising, x, y) }
+      prove every j in 0..picture.height {
+        every i in 0..picture.width {
+          picture.at(i, j) == max(before.at(i, j), joint_pixel(cell, grid, column, row, i, j))
+        }
+      }
+
+      proof corner_is_joined(picture, before, old picture, cell, grid, column, row)
     }
   }
 }
 
 fn add_joint(edit picture: Bitmap, piece: Bitmap, corner_x: Int, corner_y: Int) {
+  proved require piece.width % 2 == 0,
+    piece.width / 2 <= corner_x <= picture.width - piece.width / 2
+  proved require piece.height % 2 == 0,
+    piece.height / 2 <= corner_y <= picture.height - piece.height / 2
+  claim never panics
+  claim picture.width == old picture.width and picture.height == old picture.height
+  claim every y in 0..picture.height {
+    every x in 0..picture.width {
+      picture.at(x, y) == max((old picture).at(x, y), centered(piece, x - corner_x, y - corner_y))
+    }
+  }
+
   (left, top) = (corner_x - piece.width / 2, corner_y - piece.height / 2)
   for y in 0..piece.height {
-    for x in 0..piece.width { darken(edit picture, left + x, top + y, piece.at(x, y)) }
+    invariant has_piece(picture, old picture, piece, corner_x, corner_y, left, top + y)
+
+    for x in 0..piece.width {
+      invariant has_piece(picture, old picture, piece, corner_x, corner_y, left + x, top + y)
+
+      darken(edit picture, left + x, top + y, piece.at(x, y))
+    }
   }
 }
