@@ -29,6 +29,10 @@ pub fn Cell.new(width: Pixels, height: Pixels, stroke: Pixels? = none) -> Cell {
   claim never panics
   claim result.width == width and result.height == height
   claim if stroke is some(wanted) and wanted + 2 <= shorter { result.light == wanted }
+  claim if stroke is some(wanted) and wanted + 2 > shorter { result.light == max(1, shorter - 2) }
+  claim if stroke is none and shorter >= 5 { -5 < 10 * result.light - shorter <= 5 }
+  claim if stroke is none and shorter < 5 { result.light == 1 }
+  claim result.heavy == min(2 * result.light + result.light % 2, max(1, shorter - 2))
 
   // By default, the kinds of line look different in any cell that has room for it.
   claim if stroke is none { (result.heavy > result.light) == (shorter >= 4) }
