@@ -49,7 +49,7 @@ test "an arc is one unbroken stroke, or two if it's double" {
 test "a double arc has a blank channel from end to end, between two unbroken strokes" {
   corner = each(Corner.all)
   stroke = each(1..=4)
-  for size in 3 * stroke + 2..=60 {
+  for size in List.filled_by(60, i => 3 * stroke + 2 + i) + [128, 301] {
     bitmap = draw(Cell(size, size + size % 3, stroke), :arc(corner, :double))
     expect (size, count_regions(bitmap, coverage => coverage >= 64)) == (size, 2)
 

@@ -18,7 +18,7 @@ test dashed_row {
 
 test "a run of dashed cells keeps one rhythm" {
   count = each(2..=4)
-  for width in 2 * count + 1..=100 {
+  for width in List.filled_by(100 - 2 * count, i => 2 * count + 1 + i) + [255, 1000, 65_535] {
     row = dashed_row(width, count)
     runs = (row + row).bytes.chunks_by(pixel => pixel)
 
@@ -29,6 +29,20 @@ test "a run of dashed cells keeps one rhythm" {
     expect gaps.size == 2 * count and gaps.min() == gaps.max()
     shortest = try dashes.min()
     expect shortest >= gaps[0] and dashes.all(dash => dash <= shortest + 1)
+
+    // Gaps take a third of the line, rounded down to whole pixels, but never to none.
+    expect 3 * count * (gaps[0] + 1) > width and (3 * count * gaps[0] <= width or gaps[0] == 1)
+  }
+}
+
+test "a gap goes right across a line of any kind" (sizes: Sizes, line: Line, count: DashCount) {
+  cell = sizes.cell()
+  (arm, whole) = (Arm.dashed(line, count), [Arm.light, :heavy, :double][Int(line)])
+  dashed = draw(cell, :lines(Arms { left: arm, right: arm }))
+  solid = draw(cell, :lines(Arms { left: whole, right: whole }))
+  for x, pixel in dashed_row(cell.width, count).bytes {
+    expect column_of(dashed, x)
+      == if pixel == '#' { column_of(solid, x) } else { List.filled(cell.height, u8(0)) }
   }
 }
 

@@ -1,5 +1,5 @@
 import seamless { Cell, Diagonal, draw }
-import ./helpers { Sizes, falling_line_coverage, is_rounded, side_by_side }
+import ./helpers { Sizes, falling_line_coverage, is_rounded, large_cells, side_by_side }
 
 test "diagonals run from corner to corner" {
   expect side_by_side(Diagonal.all.map(diagonal => draw(Cell(5, 5), :diagonal(diagonal)))) == """
@@ -11,8 +11,7 @@ test "diagonals run from corner to corner" {
     """
 }
 
-test "each pixel has the area that the line covers" (sizes: Sizes) {
-  cell = sizes.cell()
+fn expect_exact_areas(cell: Cell) {
   rising = draw(cell, :diagonal(:rising))
   falling = draw(cell, :diagonal(:falling))
   cross = draw(cell, :diagonal(:cross))
@@ -23,6 +22,12 @@ test "each pixel has the area that the line covers" (sizes: Sizes) {
     }
   }
 }
+
+test "each pixel has the area that the line covers" (sizes: Sizes) {
+  expect_exact_areas(sizes.cell())
+}
+
+test "so it does in large, flat and narrow cells" { expect_exact_areas(each(large_cells())) }
 
 // So a rising and a falling line meet at the same pixels, side by side or one above the other.
 test "diagonals are exact mirror images" (sizes: Sizes) {

@@ -10,6 +10,18 @@ pub fn Sizes.cell(self) -> Cell {
   if @stroke is some(stroke) { Cell(@width, @height, stroke) } else { Cell(@width, @height) }
 }
 
+// Cells that `Sizes` doesn't reach, with thick lines or far from square.
+pub fn large_cells() -> List<Cell> {
+  [
+    Cell(150, 170),
+    Cell(120, 120, 100),
+    Cell(2000, 5),
+    Cell(5, 2000),
+    Cell(700, 12, 10),
+    Cell(12, 700, 10),
+  ]
+}
+
 // Every glyph that there is, most of which Unicode has no character for.
 pub fn every_glyph() -> List<Glyph> {
   var arms: List<Arm> = [:absent, :light, :heavy, :double], glyphs = List<Glyph>()

@@ -1,6 +1,8 @@
 import random
 import seamless { Bitmap, Cell, Diagonal, Glyph, Grid, Shade, draw, joint, paint, repaint }
-import ./helpers { Sizes, count_regions, every_glyph, falling_line_coverage, is_rounded }
+import ./helpers {
+  Sizes, count_regions, every_glyph, falling_line_coverage, is_rounded, large_cells,
+}
 
 type Count = Int where 0 <= it <= 5
 type Offset = Int where -3 <= it <= 3
@@ -145,8 +147,7 @@ test "no background leaks through a table's borders" {
   }
 }
 
-test "diagonals end to end make one line, as thick at the corners as anywhere" (sizes: Sizes) {
-  cell = sizes.cell()
+fn expect_one_line(cell: Cell) {
   var falling = Grid(3, 3), rising = Grid(3, 3)
   for i in 0..3 {
     falling.set(i, i, :diagonal(:falling))
@@ -162,6 +163,12 @@ test "diagonals end to end make one line, as thick at the corners as anywhere" (
     }
   }
 }
+
+test "diagonals end to end make one line, as thick at the corners as anywhere" (sizes: Sizes) {
+  expect_one_line(sizes.cell())
+}
+
+test "so they do in large, flat and narrow cells" { expect_one_line(each(large_cells())) }
 
 test "joints go only where both diagonals are" (sizes: Sizes) {
   kinds = [Glyph.diagonal(:rising), :diagonal(:falling), :diagonal(:cross), :shade(:light)]
