@@ -143,8 +143,6 @@ fn draw_curve(edit bitmap: Bitmap, x: Bend, y: Bend, rings: Rings) {
   claim is_drawn_up_to(bitmap, old bitmap, x, y, rings, 0, y.curve.end)
 
   for row in y.curve.start..y.curve.end {
-    invariant is_drawn_up_to(bitmap, old bitmap, x, y, rings, 0, row)
-
     for column in x.curve.start..x.curve.end {
       invariant is_drawn_up_to(bitmap, old bitmap, x, y, rings, column, row)
 

@@ -82,8 +82,6 @@ pub proof fn edge_coverage(cell: Cell, wanted: Arms, side: Side, x: Int, y: Int)
     if is_level_with_arm(cell, arms, side, x, y) {
       not is_in_gap(cell, approach_from(other, arms), x, y)
     }
-  } by {
-    gaps_avoid_arm_ends(cell, arms, side, other, x, y)
   }
 }
 
@@ -98,12 +96,4 @@ proof fn arm_avoids_other_edges(cell: Cell, approach: Approach, side: Side, x: I
   require is_on_edge(cell, side, x, y)
 
   claim if approach.side != side and cell.has_margins() { not is_on_arm(cell, approach, x, y) }
-}
-
-proof fn gaps_avoid_arm_ends(cell: Cell, arms: Arms, side: Side, other: Side, x: Int, y: Int) {
-  require is_on_edge(cell, side, x, y)
-
-  claim if is_level_with_arm(cell, arms, side, x, y) {
-    not is_in_gap(cell, approach_from(other, arms), x, y)
-  }
 }

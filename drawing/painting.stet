@@ -80,12 +80,16 @@ fn copy_tiles(edit picture: Bitmap, cell: Cell, grid: Grid, first_column: Int, f
   var starts = List<Size>()
   for row in 0..grid.rows {
     invariant is_size_of(picture, cell, grid) and tiles.is_valid(cell, grid)
+
+    // The rows above are finished. What a copy spills below them is written over later.
     invariant has_own_pixels(picture, cell, grid, first_column, first_row, row * cell.height)
 
     starts.clear()
     row_phase = (first_row.floor_mod(2) + row) % 2 * 2
     for column, number in grid.cells.chunk(row, grid.columns) {
       invariant tiles.is_valid(cell, grid) and starts.size == column
+
+      // Adding a tile leaves the earlier ones where they were.
       invariant every i, start in starts {
         has_tile(
           tiles.pixels,
@@ -124,8 +128,6 @@ fn copy_row(edit out: [u8], tiles: [u8], starts: [Size], cell: Cell) {
 
   line_size = starts.size * cell.width
   for y in 0..cell.height {
-    invariant has_lines(out, tiles, starts, cell, y)
-
     edit rest = out[y * line_size..]
     source = tiles[y * cell.width..]
     if cell.width > longest_copy or rest.size < line_size + longest_copy {
@@ -147,7 +149,6 @@ inline fn copy_line(edit out: [u8], tiles: [u8], starts: [Size], width: Pixels, 
   var at: Size = 0
   for column, start in starts {
     invariant at == column * width
-    invariant every x in 0..at { out[x] == tiles[starts[x / width] + x % width] }
 
     out[at..at + size].copy_from(tiles[start..start + size])
     at += width

@@ -175,9 +175,6 @@ proof fn row_is_copied(
   claim has_own_pixels(now, cell, grid, first_column, first_row, (row + 1) * cell.height)
 
   prove (row + 1) * cell.height <= now.height
-  prove every y in 0..row * cell.height {
-    every x in 0..now.width { now.at(x, y) == before.at(x, y) }
-  }
 
   prove every y in row * cell.height..(row + 1) * cell.height, x in 0..now.width {
     now.at(x, y) == own_pixel(cell, grid, first_column, first_row, x, y)
@@ -186,15 +183,8 @@ proof fn row_is_copied(
     spec column = x / cell.width
     spec i = line * cell.width + x % cell.width
     index_splits(row, line, cell.height)
-    prove 0 <= column < grid.columns and 0 <= i < cell.width * cell.height
     prove is_copied(now.pixels[first..], tiles, starts, cell, x, line)
     prove now.at(x, y) == tiles[starts[column] + i]
-    prove tiles[starts[column] + i] == tile_pixel(
-      cell,
-      grid.get(column, row),
-      phase_of(first_column + column, first_row + row),
-      i,
-    )
   }
 }
 

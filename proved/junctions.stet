@@ -106,7 +106,19 @@ pub proof fn a_junction_has_no_holes(cell: Cell, arms: Arms, x: Int, y: Int) {
   spec expected = if is_border_inked(cell, arms, x, y) { 255 } else { 0 }
   claim draw(cell, :lines(arms)).at(x, y) == expected
 
-  prove lines.coverage(cell, arms, x, y) == expected by {
+  // Nothing is cut, so the ink is just the arms' strokes.
+  prove every side: Side { not lines.is_cut_by(cell, arms, side, x, y) }
+  strokes_fill_the_outlines(cell, arms, x, y)
+}
+
+proof fn strokes_fill_the_outlines(cell: Cell, arms: Arms, x: Int, y: Int) {
+  require not has_dashes(arms), 0 <= x < cell.width, 0 <= y < cell.height
+
+  spec is_drawn = lines.is_drawn_by(cell, arms, :left, x, y)
+    or lines.is_drawn_by(cell, arms, :right, x, y)
+    or lines.is_drawn_by(cell, arms, :up, x, y)
+    or lines.is_drawn_by(cell, arms, :down, x, y)
+  claim is_drawn == is_border_inked(cell, arms, x, y) by {
     cases arms.left
     cases arms.right
     cases arms.up

@@ -122,9 +122,6 @@ proof fn a_tile_is_the_own_bitmap(
       prove ((row * cell.height + y) % 2 == 0) == ((phase / 2 * cell.height + y) % 2 == 0)
       shades_have_no_seams(cell, shade, column, row, x, y)
       shades_have_no_seams(cell, shade, phase % 2, phase / 2, x, y)
-    } else {
-      only_shades_depend_on_position(cell, glyph, column, row)
-      only_shades_depend_on_position(cell, glyph, phase % 2, phase / 2)
     }
   }
 }
