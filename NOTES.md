@@ -4,6 +4,7 @@
 - **Which single style do double lines fall back to?** Light, which is what Unicode's names call "single".
 - **Does a dashed arm have to meet its neighbor?** We say yes, so a dash lies across each cell boundary, with half in each cell. A font would put a gap there.
 - **What does "meet" mean in a cell that's 1 or 2 pixels wide or high?** An arm still reaches its edge at the same pixels. But a crossing line has nowhere to go except along an edge, so an edge can have other ink too.
+- **Can a double arc keep one-pixel strokes apart?** We say yes, by leaving a channel of whole pixels blank around the curve, at some cost in smoothness. So it falls back to light in just the cells where the other double lines do.
 - **Are shades complementary block characters?** We say yes: ░ and ▓ fill a cell exactly once.
 
 ## Rules that must always hold
@@ -20,7 +21,7 @@
 - A heavy line is twice as thick as a light one, plus a pixel if that's needed to share its center. No line is thicker than the shorter side less two pixels, so in a tiny cell heavy can look like light.
 - A double line is two light strokes with a light stroke's gap. It needs a blank pixel on each side too.
 - A line that can't be centered is half a pixel above or left of the center.
-- A single arm stops at the outside of a double line that it runs into (╢), unless another single arm carries it on (╫).
+- A single arm stops at the outside of a double line that it runs into (╢), unless another single arm carries it on (╫). It stops outside a double corner too. It closes the end of a lone double arm (╡).
 - A cell has as many of a dashed line's gaps as fit with ink on both sides, so ┈ looks like ┄ at 8 pixels wide, and both are solid under 3. A junction is never cut by a gap.
 - The four arcs share the largest radius that leaves each of them a straight pixel at its edges. Under 3 pixels an arc is a square corner.
 - Arcs and diagonals are antialiased, and nothing else is. A double arc still has a channel of blank pixels, so one-pixel strokes are a little more jagged than a light arc.

@@ -59,18 +59,38 @@ This paints demo/sample.txt in cells of 9 by 18 pixels, as a PGM picture. Add `-
 bench/main.stet times the package. With cells of 10 by 20, we measured about 0.1 µs to draw a character and 0.6 ms to paint a 4K screen that's full of them, on one core.
 
 ## What's proved
-These hold for the bitmaps that `draw` returns, at every cell size and stroke. Most are stated in proved.stet.
+These hold at every cell size and stroke. Most are stated in proved.stet and proved/.
+
+**Borders**
 - Matching arms meet at identical pixels, side by side or one above the other, whether they're solid, dashed or part of an arc. That's for cells of at least 3 by 3. In a smaller one, each arm still has all of its pixels on its edge, but a crossing line may lie along that edge too.
 - Every arm has at least one solid pixel on its edge.
+- A junction has no holes. Without dashes, each arm is solid from its edge to the far side of the junction, apart from the channels of double arms, and there's no other ink.
+- Those channels are blank, and meet in the middle of the cell. A single arm only closes one at the end of a lone double arm (╡), or where a single line crosses a double one (╫).
+- Dashes only take ink from their own arms, and never from a junction. Where the gaps fall is only tested.
+- If a cell is too small either way to separate double lines, every border and arc is drawn just as if each double arm were light. In any other cell, a double arm reaches its edge as two separate strokes. With the default stroke, that's every cell of at least 5 by 5.
+- By default, a light line is a tenth of the cell's shorter side, rounded. A heavy one is twice a light one, plus a pixel if the light one is odd. Both are thinned to fit.
+
+**Arcs,** in cells of at least 3 by 3
+- An arc has straight tails, and the largest radius that leaves all four corners a straight pixel at their edges. A pixel whose center is on a curved stroke is at least half inked, unless it's in the channel. One that's a pixel or more from the curve is blank, or at most a quarter inked beside a double arc's one-pixel strokes. The exact grays are only tested.
+- A double arc's channel is open: each pixel that the circle down its middle touches is blank.
+
+**Blocks and shades**
+- A block covers its share of the cell, to the nearest pixel, except that a thin bar keeps one pixel and so does its complement.
 - A block or a shade and its `complement()` fill a cell exactly once.
-- If a cell is too small either way to separate double lines, a `:lines` glyph is drawn just as if each double arm were light. In any other cell, a double arm reaches its edge as two separate strokes. With the default stroke, that's every cell of at least 5 by 5.
 - A shade's pixel depends only on its position on the screen, and no other glyph depends on where it is.
-- `Cell`, `draw` and `joint` never panic, short of running out of memory.
+
+**Grids and painting**
+- A new grid is empty. `get` returns the last glyph that was `set` in that cell.
+- Each cell of what `paint` or `repaint` makes is the bitmap that `draw` returns for its glyph and position, or blank if it has none. The only other ink is a `joint`, centered on each corner where two diagonals meet end to end. The joint's shape is only tested.
+
+**Crashes**
+- `Cell`, `draw` and `joint` never panic, short of running out of memory. Nor do `paint` and `repaint`, for a picture of up to 2^48 pixels in area and along each side.
 
 ## What's only tested
-- What's inside a cell: that a junction's arms are joined, that double lines keep their channels open, the rhythm of dashes and the sizes of blocks.
-- The curves of arcs, and their fallback from double to light. Diagonals and their joints. Coverage is compared with areas that are worked out another way.
+- That a junction's ink and channels make the right number of connected pieces, by a flood fill of all 256 mixes of solid arms. The same for arcs, in cells of up to about 300 pixels, which shows that their strokes are unbroken.
+- The number, size and rhythm of dashes.
+- The grays of arcs, and the shapes of diagonals and their joints. Coverage is compared with areas that are worked out another way.
 - Which glyph each character has, against Unicode's names, and that the characters which should be complements are.
-- Grids and painting, against a plain version that draws each cell by itself.
+- How `Grid.of_text` lays out text. Nothing is proved of it, or of whether making and filling a grid can panic.
 
 A position outside a grid or a bitmap is checked at run time, and panics. So does a grid or a picture whose size overflows.
