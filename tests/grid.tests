@@ -27,6 +27,20 @@ test cells_of {
   "│\t│\t"               => ["│.......│......."]
 }
 
+// Unicode joins each of these to the character after it: Arabic's end of a verse, and Malayalam's
+// dot reph.
+test "a border isn't swallowed by the character before it" {
+  expect cells_of("│\u{6dd}│") == ["││"]
+  expect cells_of("│\u{d4e}│") == ["│.│"]
+}
+
+// And each of these to the one before it: a Hindi vowel, a Thai one, a halfwidth Japanese voicing
+// mark and a skin tone.
+test "the character after a border keeps its width" {
+  expect cells_of(each("│\u{93e}│", "│\u{e33}│", "│\u{ff9e}│")) == ["│.│"]
+  expect cells_of("│\u{1f3fd}│") == ["│..│"]
+}
+
 type Column = Int where 0 <= it < 3
 type Row = Int where 0 <= it < 2
 
