@@ -1,4 +1,5 @@
 import seamless { Glyph, Grid, glyph_of }
+import unicode
 import ./helpers { every_glyph }
 
 // Shows each cell as the character of `known` that has its glyph, or as a dot.
@@ -39,6 +40,57 @@ test "a border isn't swallowed by the character before it" {
 test "the character after a border keeps its width" {
   expect cells_of(each("│\u{93e}│", "│\u{e33}│", "│\u{ff9e}│")) == ["│.│"]
   expect cells_of("│\u{1f3fd}│") == ["│..│"]
+}
+
+test "any character between two borders leaves both, as far apart as it's wide" {
+  set_time_limit(120s)
+  border = glyph_of('│')
+  for code in 0..=0x10ffff {
+    character = Char.of(u32(code)) else continue
+    if character is '\t' | '\n' { continue }
+    grid = Grid.of_text("│{character}│")
+    last = 1 + unicode.char_width(character)
+    expect (code, grid.columns) == (code, last + 1)
+    expect (code, grid.get(0, 0), grid.get(last, 0)) == (code, border, border)
+  }
+}
+
+// A character for each of the ways in which Unicode joins one to its neighbors.
+table TextPart | character: Char {
+  letter       | 'a'
+  space        | ' '
+  control      | '\u{7}'
+  wide         | '日'
+  prefix       | '\u{6dd}'
+  dot_reph     | '\u{d4e}'
+  accent       | '\u{301}'
+  consonant    | '\u{915}'
+  virama       | '\u{94d}'
+  vowel        | '\u{93e}'
+  first_jamo   | '\u{1112}'
+  middle_jamo  | '\u{1161}'
+  flag_letter  | '\u{1f1eb}'
+  heart        | '\u{2764}'
+  as_emoji     | '\u{fe0f}'
+  emoji        | '\u{1f469}'
+  skin_tone    | '\u{1f3fd}'
+  joiner       | '\u{200d}'
+}
+
+// Programs that print tables measure each entry by itself, and pad it to the next border or tab.
+test "a table's borders line up, whatever text is between them" (
+  entries: List<(List<TextPart>, Bool)>,
+) {
+  var line = "│", expected = "│"
+  for (parts, ends_in_tab) in entries {
+    text = parts.map(part => "{part.character}").join("")
+    line.add(text + if ends_in_tab { "\t│" } else { "│" })
+    expected.add(".".repeat(unicode.display_width(text)))
+    if ends_in_tab { expected.add(".".repeat(8 - expected.char_count() % 8)) }
+    expected.add("│")
+  }
+
+  expect cells_of(line) == [expected]
 }
 
 type Column = Int where 0 <= it < 3
