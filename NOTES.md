@@ -27,4 +27,4 @@
 - Arcs and diagonals are antialiased, and nothing else is. A double arc still has a channel of blank pixels, so one-pixel strokes are a little more jagged than a light arc.
 - The middle pixel of an odd cell goes to the lower or right half. A block of an eighth keeps at least a pixel, unless the cell has only one.
 - Shades repeat every two pixels, at any zoom.
-- `Grid.of_text` gives wide characters two cells and combining marks none, and has a tab stop every 8 columns.
+- `Grid.of_text` gives wide characters two cells and accents none, and has a tab stop every 8 columns. A character that has a glyph always gets one cell to itself, whatever is beside it.

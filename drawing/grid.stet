@@ -55,20 +55,25 @@ pub fn Grid.of_text(text: Str) -> Grid {
 }
 
 // Calls place with each glyph and its column, and returns the line's width.
+//
+// A glyph has a cell to itself, even where Unicode would join it to a neighbor in one grapheme. So
+// the line is cut at glyphs and tabs, and the text between them is measured by itself.
 fn lay_out(line: Str, place: fn(Size, Glyph)) -> Size {
-  var column: Size = 0
-  for cluster in unicode.graphemes(line) {
-    if cluster.chars.first() is some(character) and glyph_of(character) is some(glyph) {
+  var column: Size = 0, text_start: Size = 0
+  for (at, character) in unicode.char_indices(line) {
+    found = glyph_of(character)
+    if found is none and character != '\t' { continue }
+    column += unicode.display_width(line[text_start..at])
+    text_start = at + character.utf8_size()
+    if found is some(glyph) {
       place(column, glyph)
       column += 1
-    } else if cluster == "\t" {
-      column += tab_stop - column % tab_stop
     } else {
-      column += unicode.display_width(cluster)
+      column += tab_stop - column % tab_stop
     }
   }
 
-  column
+  column + unicode.display_width(line[text_start..])
 }
 
 pub fn Grid.get(self, column: Int, row: Int) -> Glyph? {
