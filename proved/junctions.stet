@@ -150,10 +150,18 @@ spec fn undashed(arm: Arm) -> Arm {
   }
 }
 
-// A straight dashed line has no junction, so it may have a gap in the middle.
-spec fn is_straight_dashed_line(arms: Arms) -> Bool {
-  (arms.left, arms.right, arms.up, arms.down) is (:dashed(_, _), :dashed(_, _), :absent, :absent)
-    | (:absent, :absent, :dashed(_, _), :dashed(_, _))
+// A straight dashed line has no junction, so it may have a gap in the middle. Two different arms
+// have one where they meet.
+spec fn is_straight_dashed_line(cell: Cell, arms: Arms) -> Bool {
+  match (arms.left, arms.right, arms.up, arms.down) {
+    (first, second, :absent, :absent) | (:absent, :absent, first, second) =>
+      first is :dashed(_, _) and look_alike(cell, first, second)
+    else => false
+  }
+}
+
+spec fn look_alike(cell: Cell, a: Arm, b: Arm) -> Bool {
+  a == b or (not has_room_for_doubles(cell) and (is_made_light(a, b) or is_made_light(b, a)))
 }
 
 spec fn without_dashes(arms: Arms) -> Arms {
@@ -169,7 +177,7 @@ spec fn may_be_gap(cell: Cell, arms: Arms, side: Side, x: Int, y: Int) -> Bool {
   is_in_junction = is_in_middle(junction_width(cell, arms), cell.width, x)
     and is_in_middle(junction_height(cell, arms), cell.height, y)
   arm_on(arms, side) is :dashed(_, _)
-    and if is_straight_dashed_line(arms) {
+    and if is_straight_dashed_line(cell, arms) {
       is_in_middle(
         thickness_of(cell, arm_on(arms, side)),
         edge_size(cell, side),

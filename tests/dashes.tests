@@ -80,6 +80,13 @@ test "a junction stays solid, and so does a solid arm" {
     """
 }
 
+test "two different dashed arms are solid where they meet" (sizes: Sizes, count: DashCount) {
+  cell = sizes.cell()
+  right = each(Arm.dashed(:heavy, count), :dashed(:light, if count == 3 { 2 } else { 3 }))
+  bitmap = draw(cell, :lines(Arms { left: :dashed(:light, count), right }))
+  expect bitmap.at((cell.width - 1) / 2, (cell.height - 1) / 2) == 255
+}
+
 test "a double arm that fell back makes a straight line with a light one" {
   light = Arm.dashed(:light, 3)
   mixed = Arms { left: :dashed(:double, 3), right: light }
