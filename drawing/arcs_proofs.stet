@@ -67,7 +67,10 @@ pub proof fn ring_coverage(rings: Rings, x: Distance, y: Distance) {
   spec is_on_stroke = (is_beyond(inner, x, y) and is_within(inner + rings.stroke, x, y))
     or (is_beyond(outer - rings.stroke, x, y) and is_within(outer, x, y))
   spec is_off_ring = is_within(inner - 1, x, y) or is_beyond(outer + 1, x, y)
-  claim if is_channel { rings.coverage(x, y) == 0 }
+  spec is_in_gap = is_double
+    and is_beyond(inner + rings.stroke + 1, x, y)
+    and is_within(outer - rings.stroke - 1, x, y)
+  claim if is_channel or is_in_gap { rings.coverage(x, y) == 0 }
   claim if is_on_stroke and not is_channel { rings.coverage(x, y) >= 127 }
   claim if is_off_ring {
     rings.coverage(x, y) <= if is_double and rings.stroke == 1 { 64 } else { 0 }
@@ -91,6 +94,12 @@ pub proof fn ring_coverage(rings: Rings, x: Distance, y: Distance) {
     if inner >= 1 { radius_is_accurate(inner - 1, x, y) }
     radius_is_accurate(outer + 1, x, y)
     share_off_ring(rings, radius)
+  }
+
+  prove if is_in_gap { ink_share(rings, radius) <= 0.001 } by {
+    radius_is_accurate(inner + rings.stroke + 1, x, y)
+    radius_is_accurate(outer - rings.stroke - 1, x, y)
+    share_in_gap(rings, radius)
   }
 }
 
@@ -124,6 +133,14 @@ proof fn share_off_ring(rings: Rings, radius: F64) {
   require 0.0 <= radius <= 200_000.0
   require is_at_most(radius, rings.inner - 1)
     or is_at_least(radius, rings.inner + rings.thickness + 1)
+
+  claim ink_share(rings, radius) <= 0.001
+}
+
+proof fn share_in_gap(rings: Rings, radius: F64) {
+  require 0.0 <= radius <= 200_000.0
+  require is_at_least(radius, rings.inner + rings.stroke + 1)
+  require is_at_most(radius, rings.inner + rings.thickness - rings.stroke - 1)
 
   claim ink_share(rings, radius) <= 0.001
 }

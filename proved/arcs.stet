@@ -86,6 +86,12 @@ pub proof fn an_arc_has_the_largest_radius(cell: Cell, corner: Corner, line: Lin
     draw(cell, :arc(corner, line)).at(x, y) <= if is_double and stroke == 1 { 64 } else { 0 }
   }
 
+  // Nor is there any between a double arc's strokes, a pixel away from both.
+  spec is_in_gap = is_double
+    and is_beyond(inner + stroke + 1, across, down)
+    and is_within(outer - stroke - 1, across, down)
+  claim if is_in_gap { draw(cell, :arc(corner, line)).at(x, y) == 0 }
+
   if across < outer and down < outer {
     spec rings = Rings { inner, thickness, stroke }
     prove arcs.coverage(cell, corner, line, x, y) == rings.coverage(across, down)
