@@ -6,6 +6,9 @@
 - **What does "meet" mean in a cell that's 1 or 2 pixels wide or high?** An arm still reaches its edge at the same pixels. But a crossing line has nowhere to go except along an edge, so an edge can have other ink too.
 - **Can a double arc keep one-pixel strokes apart?** We say yes, by leaving a channel of whole pixels blank around the curve, at some cost in smoothness. So it falls back to light in just the cells where the other double lines do.
 - **Are shades complementary block characters?** We say yes: ░ and ▓ fill a cell exactly once.
+- **Should `Grid.of_text` understand escape sequences?** We say no, since a terminal has its own parser. So a color code takes up cells, and pushes the borders after it to the right. A backspace or a lone carriage return does nothing. It could skip color codes instead.
+- **Must ┈ and ┄ look different in a cell that's 8 pixels wide?** We say no, though that's a common width. A fourth gap would have to lie on the cell's edge, where the arm has to meet its neighbor.
+- **Should diagonals join across two grids that are painted separately?** We say no, since `paint` sees only one. So a terminal that paints a row at a time has lines that narrow at each row's edge, unless it adds each `joint` itself.
 
 ## Rules that must always hold
 1. **My borders never break.** Matching arms meet at identical pixels across every cell boundary, at every cell size, whatever else is in the two cells.

@@ -38,7 +38,7 @@ the left edge has coverage 255
 | `Cell(width, height, stroke)` | Describes a cell of 1 to 65,535 pixels each way. `stroke` is optional, and is a light line's thickness. One that doesn't fit is thinned, and `cell.light` says what's used. |
 | `glyph_of(character)` | Returns the glyph for U+2500 to U+259F, and for their complements at U+1FB82 to U+1FB8B and U+1FB90. |
 | `draw(cell, glyph, column, row)` | Returns a `Bitmap`, whose `pixels` has a byte of coverage from 0 to 255 for each pixel, row by row. |
-| `Grid(columns, rows)`, `Grid.of_text(text)` | Makes a grid of glyphs, with `get(column, row)` and `set(column, row, glyph)`. |
+| `Grid(columns, rows)`, `Grid.of_text(text)` | Makes a grid of glyphs, with `get(column, row)` and `set(column, row, glyph)`. `of_text` takes plain text, so remove color codes and other escape sequences first. |
 | `paint(cell, grid, column, row)` | Returns one bitmap of the whole grid. `repaint` does the same in a bitmap that you keep. |
 | `joint(cell, diagonal)` | Returns the piece that joins two diagonals end to end. |
 
@@ -66,7 +66,7 @@ These hold at every cell size and stroke. Most are stated in proved.stet and pro
 - Every arm has at least one solid pixel on its edge.
 - A junction has no holes. Without dashes, each arm is solid from its edge to the far side of the junction, apart from the channels of double arms, and there's no other ink.
 - Those channels are blank, and meet in the middle of the cell. A single arm only closes one at the end of a lone double arm (╡), or where a single line crosses a double one (╫).
-- Dashes only take ink from their own arms, and never from a junction. Where the gaps fall is only tested.
+- Dashes only take ink from their own arms, and never from a junction. A straight dashed line has none, so it may have a gap in the middle. Where the gaps fall is only tested.
 - If a cell is too small either way to separate double lines, every border and arc is drawn just as if each double arm were light. In any other cell, a double arm reaches its edge as two separate strokes. With the default stroke, that's every cell of at least 5 by 5.
 - By default, a light line is a tenth of the cell's shorter side, rounded. A heavy one is twice a light one, plus a pixel if the light one is odd. Both are thinned to fit.
 
@@ -84,13 +84,13 @@ These hold at every cell size and stroke. Most are stated in proved.stet and pro
 - Each cell of what `paint` or `repaint` makes is the bitmap that `draw` returns for its glyph and position, or blank if it has none. The only other ink is a `joint`, centered on each corner where two diagonals meet end to end. The joint's shape is only tested.
 
 **Crashes**
-- `Cell`, `draw` and `joint` never panic, short of running out of memory. Nor do `paint` and `repaint`, for a picture of up to 2^48 pixels in area and along each side.
+- For sizes and strokes of 1 to 65,535, `Cell`, `draw` and `joint` never panic, short of running out of memory. Nor do `paint` and `repaint`, for a picture of up to 2^48 pixels in area and along each side.
 
 ## What's only tested
 - That a junction's ink and channels make the right number of connected pieces, by a flood fill of all 256 mixes of solid arms. The same for arcs, in cells of up to about 300 pixels, which shows that their strokes are unbroken.
 - The number, size and rhythm of dashes.
 - The grays of arcs, and the shapes of diagonals and their joints. Coverage is compared with areas that are worked out another way.
 - Which glyph each character has, against Unicode's names, and that the characters which should be complements are.
-- How `Grid.of_text` lays out text. Nothing is proved of it, or of whether making and filling a grid can panic.
+- How `Grid.of_text` lays out text, including that borders line up around any character. Nothing is proved of it, or of whether making and filling a grid can panic.
 
-A position outside a grid or a bitmap is checked at run time, and panics. So does a grid or a picture whose size overflows.
+A position outside a grid or a bitmap is checked at run time, and panics. So does a grid or a picture whose size overflows, and a cell size or a stroke of 0. A terminal may report 0 when it doesn't know its size in pixels, so check that with `Pixels.of`.
