@@ -1,14 +1,7 @@
 # Notes
 
 ## Open questions about the spec
-- **Which single style do double lines fall back to?** Light, which is what Unicode's names call "single".
-- **Does a dashed arm have to meet its neighbor?** We say yes, so a dash lies across each cell boundary, with half in each cell. A font would put a gap there.
-- **What does "meet" mean in a cell that's 1 or 2 pixels wide or high?** An arm still reaches its edge at the same pixels. But a crossing line has nowhere to go except along an edge, so an edge can have other ink too.
-- **Can a double arc keep one-pixel strokes apart?** We say yes, by leaving a channel of whole pixels blank around the curve, at some cost in smoothness. So it falls back to light in just the cells where the other double lines do.
-- **Are shades complementary block characters?** We say yes: ░ and ▓ fill a cell exactly once.
-- **Should `Grid.of_text` understand escape sequences?** We say no, since a terminal has its own parser. So a color code takes up cells, and pushes the borders after it to the right. A backspace or a lone carriage return does nothing. It could skip color codes instead.
-- **Must ┈ and ┄ look different in a cell that's 8 pixels wide?** We say no, though that's a common width. A fourth gap would have to lie on the cell's edge, where the arm has to meet its neighbor.
-- **Should diagonals join across two grids that are painted separately?** We say no, since `paint` sees only one. So a terminal that paints a row at a time has lines that narrow at each row's edge, unless it adds each `joint` itself.
+- **Is a cap's radius rounded when half the height isn't a whole number?** We say no, so in a cell of 9 by 17 it's 8.5, and the cap's last column is about half inked at its tip.
 
 ## Rules that must always hold
 1. **My borders never break.** Matching arms meet at identical pixels across every cell boundary, at every cell size, whatever else is in the two cells.
@@ -18,16 +11,43 @@
 5. **A shaded area has no seams.** Its pattern runs on from one cell to the next, even when the cell's size is odd.
 6. **A painted grid shows each character's own bitmap, in its own cell.** The only other ink is the joint between two diagonals that meet end to end.
 7. **No cell size crashes my terminal,** down to a single pixel.
+8. **A mosaic or a triangle and its complement fill a cell exactly once.** Their coverages add up to 255 at every pixel.
+9. **Mosaics line up with blocks.** A pattern with the same shape as a block character has the same pixels.
+10. **A solid arrow or cap meets its segment with no seam,** at every cell size. Its whole column on that side is solid.
 
 ## Other rules
+
+### Borders, blocks and shades
 - By default, a light line is a tenth of the cell's shorter side, rounded, and at least a pixel. So line spacing doesn't change it, while cells are taller than they're wide.
 - A heavy line is twice as thick as a light one, plus a pixel if that's needed to share its center. No line is thicker than the shorter side less two pixels, so in a tiny cell heavy can look like light.
-- A double line is two light strokes with a light stroke's gap. It needs a blank pixel on each side too.
+- A double line is two light strokes with a light stroke's gap. It needs a blank pixel on each side too. The single style that it falls back to is light.
+- In a cell that's 1 or 2 pixels wide or high, an arm still reaches its edge at the same pixels. A crossing line lies along an edge there, so an edge can have other ink too.
 - A line that can't be centered is half a pixel above or left of the center.
 - A single arm stops at the outside of a double line that it runs into (╢), unless another single arm carries it on (╫). It stops outside a double corner too. It closes the end of a lone double arm (╡).
-- A cell has as many of a dashed line's gaps as fit with ink on both sides, so ┈ looks like ┄ at 8 pixels wide, and both are solid under 3. A junction is never cut by a gap.
+- A dashed arm meets its neighbor, so a dash lies across each cell boundary, with half in each cell.
+- A cell has as many of a dashed line's gaps as fit with ink on both sides, and none on its edge. So ┈ looks like ┄ at 8 pixels wide, and both are solid under 3. A junction is never cut by a gap.
 - The four arcs share the largest radius that leaves each of them a straight pixel at its edges. Under 3 pixels an arc is a square corner.
-- Arcs and diagonals are antialiased, and nothing else is. A double arc still has a channel of blank pixels, so one-pixel strokes are a little more jagged than a light arc.
+- A double arc keeps a channel of whole pixels blank, so one-pixel strokes are a little more jagged than a light arc. It falls back to light in just the cells where the other double lines do.
 - The middle pixel of an odd cell goes to the lower or right half. A block of an eighth keeps at least a pixel, unless the cell has only one.
-- Shades repeat every two pixels, at any zoom.
+- Shades repeat every two pixels, at any zoom. They're complementary block characters, so ░ and ▓ fill a cell exactly once.
+
+### Mosaics and braille
+- A mosaic has two columns, cut where ▌ is. Its parts are numbered from 1, left to right and then down, and a pattern has bit n−1 set for part n.
+- Sextants have three rows, cut at the nearest pixel to each third of the height. Octants have four, cut where 🮂, ▀ and ▂ are. In a tiny cell some parts have no pixels, and don't show.
+- Braille's bit n−1 is dot n. Dots 1, 2, 3 and 7 run down the left, and 4, 5, 6 and 8 down the right.
+- A dot is a solid square, centered in its octant part, or else half a pixel above or left of center. A part with no pixels has no dot.
+- Every dot's side is half the smallest width or height of any part that has pixels, rounded up. In cells of at least 4 by 8, no two dots touch, even across cells.
+
+### Triangles and Powerline separators
+- A corner triangle fills half the cell, corner to corner. A lower one's grays are rounded, and the opposite one has the rest. So a pixel that's cut exactly in half gives 128 to the lower one.
+- An arrow runs from the two left corners to the middle of the right edge.
+- A cap is two quarter circles from the left corners, joined by a straight side if they don't meet. Their radius is the smaller of the width and half the height.
+- A thin arrow or cap is the part of the shape within a light line's thickness of its outline, leaving out the left edge. Its left column isn't made solid.
+- The separators that point left are exact mirror images of those that point right, and all eight are the same upside down.
+- Powerline's slanted lines are ╲ and ╱, joints included.
+
+### Antialiasing and grids
+- Diagonals, triangles and arrows are antialiased by area, and arcs and caps by a pixel's distance from the curve. Nothing else has grays.
+- Diagonals are only joined within one grid. So a terminal that paints a row at a time has lines that narrow at each row's edge, unless it adds each `joint` itself.
 - `Grid.of_text` gives wide characters two cells and accents none, and has a tab stop every 8 columns. A character that has a glyph always gets one cell to itself, whatever is beside it.
+- `Grid.of_text` doesn't understand escape sequences. A color code takes up cells, and pushes what's after it to the right. A backspace or a lone carriage return does nothing.
