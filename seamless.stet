@@ -13,6 +13,7 @@ import ./drawing/diagonals
 import ./drawing/glyph as glyphs
 import ./drawing/grid as grids
 import ./drawing/lines
+import ./drawing/mosaics
 import ./drawing/painting
 import ./drawing/shades
 
@@ -30,6 +31,9 @@ pub type Block = blocks.Block
 pub type Eighths = blocks.Eighths
 pub type Quadrants = blocks.Quadrants
 pub type Shade = shades.Shade
+pub type Mosaic = mosaics.Mosaic
+pub type Sextants = mosaics.Sextants
+pub type Octants = mosaics.Octants
 pub type Grid = grids.Grid
 
 // Returns a character's glyph, or none if it's one that a font should draw.

@@ -40,7 +40,7 @@ pub fn Block.complement(self) -> Block {
 
 // Where a length is cut, so many eighths from the top or the left. Cuts in the second half mirror
 // those in the first, so that ▔ is as thick as ▁.
-fn cut(length: Pixels, eighths: Eighths) -> Size {
+pub fn cut(length: Pixels, eighths: Eighths) -> Size {
   if eighths <= 4 { thickness(length, eighths) } else { length - thickness(length, 8 - eighths) }
 }
 

@@ -6,9 +6,16 @@ import ./blocks { Block }
 import ./cell { Cell, Line }
 import ./diagonals { Diagonal }
 import ./lines { Arms }
+import ./mosaics { Mosaic }
 import ./shades { Shade }
 
-pub type Glyph = lines(Arms) | arc(Corner, Line) | diagonal(Diagonal) | block(Block) | shade(Shade)
+pub type Glyph =
+  | lines(Arms)
+  | arc(Corner, Line)
+  | diagonal(Diagonal)
+  | block(Block)
+  | shade(Shade)
+  | mosaic(Mosaic)
 
 pub fn draw(cell: Cell, glyph: Glyph, column: Int, row: Int) -> Bitmap {
   match glyph {
@@ -17,5 +24,6 @@ pub fn draw(cell: Cell, glyph: Glyph, column: Int, row: Int) -> Bitmap {
     :diagonal(diagonal) => diagonals.draw(cell, diagonal)
     :block(block) => blocks.draw(cell, block)
     :shade(shade) => shades.draw(cell, shade, column, row)
+    :mosaic(mosaic) => mosaics.draw(cell, mosaic)
   }
 }

@@ -1,4 +1,4 @@
-import seamless { Arm, Arms, Bitmap, Cell, Corner, Diagonal, Glyph, Line, Quadrants, Shade }
+import seamless { Arm, Arms, Bitmap, Cell, Corner, Diagonal, Glyph, Line, Mosaic, Quadrants, Shade }
 
 // Generated sizes are kept small, since a test looks at every pixel. Strokes can be too thick to
 // fit.
@@ -53,7 +53,13 @@ pub fn every_glyph() -> List<Glyph> {
 
   for diagonal in Diagonal.all { glyphs.push(:diagonal(diagonal)) }
   for shade in Shade.all { glyphs.push(:shade(shade)) }
+  for mosaic in every_mosaic() { glyphs.push(:mosaic(mosaic)) }
   glyphs
+}
+
+pub fn every_mosaic() -> List<Mosaic> {
+  List.filled_by(64, pattern => Mosaic.sextants(pattern))
+    + List.filled_by(256, pattern => Mosaic.octants(pattern))
 }
 
 pub fn row_of(bitmap: Bitmap, y: Int) -> List<u8> {
