@@ -1,14 +1,16 @@
-// The glyph for each character of Unicode's Box Drawing and Block Elements. The eleven characters
-// from Symbols for Legacy Computing are the complements that Block Elements lacks.
+// The glyph for each character that the package draws. The eleven blocks and shades from Symbols
+// for Legacy Computing are the complements that Block Elements lacks.
 
 import ./blocks { Block, Quadrants }
 import ./glyph { Glyph }
 import ./lines { Arm, Arms }
+import ./mosaics { Mosaic, Octants, Sextants }
 
 pub fn glyph_of(character: Char) -> Glyph? {
   if character < '─' { return none }
   if arms_of(character) is some(arms) { return :lines(arms) }
   if block_of(character) is some(block) { return :block(block) }
+  if mosaic_of(character) is some(mosaic) { return :mosaic(mosaic) }
   other_glyph_of(character)
 }
 
@@ -181,6 +183,42 @@ table block_of(character: Char) -> Block? {
   '▞'         => :quadrants(Quadrants { upper_right: true, lower_left: true })
   '▟'         => :quadrants(Quadrants { upper_right: true, lower_left: true, lower_right: true })
   else        => none
+}
+
+table mosaic_of(character: Char) -> Mosaic? {
+  '\u{1fb00}'..='\u{1fb3b}' => :sextants(listed_sextants[Int(character) - 0x1fb00])
+  '\u{1cd00}'..='\u{1cde5}' => :octants(listed_octants[Int(character) - 0x1cd00])
+  '\u{1cea8}'               => :octants(0b00_00_00_01)
+  '\u{1ceab}'               => :octants(0b00_00_00_10)
+  '\u{1cea3}'               => :octants(0b01_00_00_00)
+  '\u{1cea0}'               => :octants(0b10_00_00_00)
+  '\u{1fbe6}'               => :octants(0b00_01_01_00)
+  '\u{1fbe7}'               => :octants(0b00_10_10_00)
+  else                      => none
+}
+
+// Unicode lists the patterns in order of value, and skips those that have a character elsewhere.
+const listed_sextants: List<Sextants> =
+  List.filled_by(64, pattern => Sextants(pattern)).filter(pattern => not skips_sextants(pattern))
+
+const listed_octants: List<Octants> =
+  List.filled_by(256, pattern => Octants(pattern)).filter(pattern => not skips_octants(pattern))
+
+// Empty, ▌, ▐ and █.
+fn skips_sextants(pattern: Sextants) -> Bool { pattern is 0 | 0b01_01_01 | 0b10_10_10 | 0b11_11_11 }
+
+fn skips_octants(pattern: Octants) -> Bool {
+  match pattern {
+    // ▂, ▆ and their complements.
+    0b11_00_00_00 | 0b11_11_11_00 | 0b00_11_11_11 | 0b00_00_00_11 => true
+
+    // The six that `mosaic_of` names one by one.
+    0b00_00_00_01 | 0b00_00_00_10 | 0b01_00_00_00 | 0b10_00_00_00 => true
+    0b00_01_01_00 | 0b00_10_10_00 => true
+
+    // Whole quadrants, where the first row is like the second, and the third is like the fourth.
+    else => (pattern & 0b00_11_00_11) == ((pattern >> 2) & 0b00_11_00_11)
+  }
 }
 
 table other_glyph_of(character: Char) -> Glyph? {

@@ -63,7 +63,13 @@ fn block_named(name: Str) -> Block {
   }
 }
 
+// The pattern of a name that ends in the numbers of its parts, such as "BLOCK SEXTANT-145".
+fn pattern_named(name: Str) -> Int {
+  (name.cut('-').1 else panic("no parts in {name}")).bytes.sum(digit => 2.pow(Int(digit - '1')))
+}
+
 fn glyph_named(name: Str) -> Glyph {
+  if name.starts_with("BLOCK SEXTANT") { return :mosaic(:sextants(pattern_named(name))) }
   match name.trim_prefix("BOX DRAWINGS ") {
     "LIGHT ARC DOWN AND RIGHT" => :arc(:top_left, :light)
     "LIGHT ARC DOWN AND LEFT" => :arc(:top_right, :light)
@@ -96,7 +102,10 @@ test "every other character is left to the font" {
     if Char.of(u32(code)) is some(character) and glyph_of(character) is not none { count += 1 }
   }
 
-  expect count == 171 and named_characters().size == 171
+  // The names are from Unicode 14, which has no octants.
+  (named, octants) = (171 + 60, 230 + 6)
+  expect count == named + octants and named_characters().size == named
+  expect glyph_of(each('\u{1fb3c}', '\u{1cde6}', '■')) is none
 }
 
 test "complementary characters fill a cell exactly once" {
@@ -122,6 +131,8 @@ test "complementary characters fill a cell exactly once" {
     "▍\u{1fb89}",
     "▋\u{1fb88}",
     "▊\u{1fb87}",
+    "\u{1fb17}\u{1fb24}",
+    "\u{1cd89}\u{1cd57}",
   ).char_list()
 
   (a, b) = (try glyph_of(pair[0]), try glyph_of(pair[1]))

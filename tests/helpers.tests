@@ -62,6 +62,21 @@ pub fn every_mosaic() -> List<Mosaic> {
     + List.filled_by(256, pattern => Mosaic.octants(pattern))
 }
 
+pub fn draw_character(cell: Cell, character: Char) -> Bitmap {
+  seamless.draw(cell, seamless.glyph_of(character) else panic("{character} has no glyph"))
+}
+
+// A cell that's solid in these areas and blank elsewhere. Each has its first and last column, and
+// its first and last row.
+pub fn solid_in(cell: Cell, areas: [(Int, Int, Int, Int)]) -> Bitmap {
+  pixels = List.filled_by(cell.width * cell.height, i => {
+    (x, y) = (i % cell.width, i / cell.width)
+    if areas.any(area => area.0 <= x <= area.1 and area.2 <= y <= area.3) { u8(255) } else { 0 }
+  })
+
+  Bitmap { width: cell.width, height: cell.height, pixels }
+}
+
 pub fn row_of(bitmap: Bitmap, y: Int) -> List<u8> {
   List.filled_by(bitmap.width, x => bitmap.at(x, y))
 }

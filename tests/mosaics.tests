@@ -1,5 +1,5 @@
-import seamless { Block, Cell, Mosaic, Quadrants, draw }
-import ./helpers { Sizes, every_mosaic, fill_exactly_once, side_by_side }
+import seamless { Block, Cell, Glyph, Mosaic, Quadrants, draw, glyph_of }
+import ./helpers { Sizes, draw_character, every_mosaic, fill_exactly_once, side_by_side, solid_in }
 
 test "parts are numbered left to right and then down" {
   mosaics: List<Mosaic> = [
@@ -80,4 +80,50 @@ test "a mosaic with a block's shape has its pixels" (sizes: Sizes) {
   for (mosaic, block) in pairs {
     expect draw(sizes.cell(), :mosaic(mosaic)) == draw(sizes.cell(), :block(block))
   }
+}
+
+test "sextants 1, 4 and 5 at 9 by 17, and the rest" {
+  cell = Cell(9, 17)
+  bitmap = draw_character(cell, '\u{1fb17}')
+  expect bitmap == solid_in(cell, [(0, 3, 0, 5), (0, 3, 11, 16), (4, 8, 6, 10)])
+  expect fill_exactly_once(bitmap, draw_character(cell, '\u{1fb24}'))
+}
+
+test "octants 1, 4, 5 and 8 at 9 by 18, and the rest" {
+  cell = Cell(9, 18)
+  bitmap = draw_character(cell, '\u{1cd89}')
+  expect bitmap == solid_in(cell, [(0, 3, 0, 3), (0, 3, 9, 13), (4, 8, 4, 8), (4, 8, 14, 17)])
+  expect fill_exactly_once(bitmap, draw_character(cell, '\u{1cd57}'))
+  expect draw(cell, :mosaic(:octants(0b11_00_00_00))) == draw_character(cell, '▂')
+}
+
+// In a cell of 2 by 4, each part is a pixel.
+fn parts_of(character: Char) -> List<Int> {
+  pixels = draw_character(Cell(2, 4), character).pixels
+  List.filled_by(8, i => i + 1).filter(number => pixels[number - 1] == 255)
+}
+
+test parts_of {
+  '\u{1cd00}' => [3]
+  '\u{1cde5}' => [2, 3, 4, 5, 6, 7, 8]
+  '\u{1cea8}' => [1]
+  '\u{1ceab}' => [2]
+  '\u{1cea3}' => [7]
+  '\u{1cea0}' => [8]
+  '\u{1fbe6}' => [3, 5]
+  '\u{1fbe7}' => [4, 6]
+}
+
+test "the run of octants has each pattern that no other character has, in order" {
+  others =
+    "▘▝▀▖▌▞▛▗▚▐▜▄▙▟█▂▆\u{1fb82}\u{1fb85}" + "\u{1cea8}\u{1ceab}\u{1cea3}\u{1cea0}\u{1fbe6}\u{1fbe7}"
+  skipped = others.char_list().map(other => parts_of(other).sum(number => 2.pow(number - 1)))
+  var code: u32 = 0x1cd00
+  for pattern in 1..256 {
+    if skipped.has(pattern) { continue }
+    expect (code, glyph_of(try Char.of(code))) == (code, some(Glyph.mosaic(:octants(pattern))))
+    code += 1
+  }
+
+  expect code == 0x1cde6
 }

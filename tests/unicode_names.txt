@@ -158,6 +158,66 @@
 259D;QUADRANT UPPER RIGHT
 259E;QUADRANT UPPER RIGHT AND LOWER LEFT
 259F;QUADRANT UPPER RIGHT AND LOWER LEFT AND LOWER RIGHT
+1FB00;BLOCK SEXTANT-1
+1FB01;BLOCK SEXTANT-2
+1FB02;BLOCK SEXTANT-12
+1FB03;BLOCK SEXTANT-3
+1FB04;BLOCK SEXTANT-13
+1FB05;BLOCK SEXTANT-23
+1FB06;BLOCK SEXTANT-123
+1FB07;BLOCK SEXTANT-4
+1FB08;BLOCK SEXTANT-14
+1FB09;BLOCK SEXTANT-24
+1FB0A;BLOCK SEXTANT-124
+1FB0B;BLOCK SEXTANT-34
+1FB0C;BLOCK SEXTANT-134
+1FB0D;BLOCK SEXTANT-234
+1FB0E;BLOCK SEXTANT-1234
+1FB0F;BLOCK SEXTANT-5
+1FB10;BLOCK SEXTANT-15
+1FB11;BLOCK SEXTANT-25
+1FB12;BLOCK SEXTANT-125
+1FB13;BLOCK SEXTANT-35
+1FB14;BLOCK SEXTANT-235
+1FB15;BLOCK SEXTANT-1235
+1FB16;BLOCK SEXTANT-45
+1FB17;BLOCK SEXTANT-145
+1FB18;BLOCK SEXTANT-245
+1FB19;BLOCK SEXTANT-1245
+1FB1A;BLOCK SEXTANT-345
+1FB1B;BLOCK SEXTANT-1345
+1FB1C;BLOCK SEXTANT-2345
+1FB1D;BLOCK SEXTANT-12345
+1FB1E;BLOCK SEXTANT-6
+1FB1F;BLOCK SEXTANT-16
+1FB20;BLOCK SEXTANT-26
+1FB21;BLOCK SEXTANT-126
+1FB22;BLOCK SEXTANT-36
+1FB23;BLOCK SEXTANT-136
+1FB24;BLOCK SEXTANT-236
+1FB25;BLOCK SEXTANT-1236
+1FB26;BLOCK SEXTANT-46
+1FB27;BLOCK SEXTANT-146
+1FB28;BLOCK SEXTANT-1246
+1FB29;BLOCK SEXTANT-346
+1FB2A;BLOCK SEXTANT-1346
+1FB2B;BLOCK SEXTANT-2346
+1FB2C;BLOCK SEXTANT-12346
+1FB2D;BLOCK SEXTANT-56
+1FB2E;BLOCK SEXTANT-156
+1FB2F;BLOCK SEXTANT-256
+1FB30;BLOCK SEXTANT-1256
+1FB31;BLOCK SEXTANT-356
+1FB32;BLOCK SEXTANT-1356
+1FB33;BLOCK SEXTANT-2356
+1FB34;BLOCK SEXTANT-12356
+1FB35;BLOCK SEXTANT-456
+1FB36;BLOCK SEXTANT-1456
+1FB37;BLOCK SEXTANT-2456
+1FB38;BLOCK SEXTANT-12456
+1FB39;BLOCK SEXTANT-3456
+1FB3A;BLOCK SEXTANT-13456
+1FB3B;BLOCK SEXTANT-23456
 1FB82;UPPER ONE QUARTER BLOCK
 1FB83;UPPER THREE EIGHTHS BLOCK
 1FB84;UPPER FIVE EIGHTHS BLOCK
