@@ -6,6 +6,7 @@ pub module
 import ./drawing/arcs
 import ./drawing/bitmap
 import ./drawing/blocks
+import ./drawing/braille
 import ./drawing/cell as cells
 import ./drawing/characters
 import ./drawing/dashes
@@ -34,6 +35,7 @@ pub type Shade = shades.Shade
 pub type Mosaic = mosaics.Mosaic
 pub type Sextants = mosaics.Sextants
 pub type Octants = mosaics.Octants
+pub type Dots = braille.Dots
 pub type Grid = grids.Grid
 
 // Returns a character's glyph, or none if it's one that a font should draw.

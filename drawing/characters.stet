@@ -10,6 +10,7 @@ pub fn glyph_of(character: Char) -> Glyph? {
   if character < '─' { return none }
   if arms_of(character) is some(arms) { return :lines(arms) }
   if block_of(character) is some(block) { return :block(block) }
+  if character is '\u{2800}'..='\u{28ff}' { return :braille(Int(character) - 0x2800) }
   if mosaic_of(character) is some(mosaic) { return :mosaic(mosaic) }
   other_glyph_of(character)
 }

@@ -3,6 +3,7 @@
 import ./arcs { Corner }
 import ./bitmap { Bitmap }
 import ./blocks { Block }
+import ./braille { Dots }
 import ./cell { Cell, Line }
 import ./diagonals { Diagonal }
 import ./lines { Arms }
@@ -16,6 +17,7 @@ pub type Glyph =
   | block(Block)
   | shade(Shade)
   | mosaic(Mosaic)
+  | braille(Dots)
 
 pub fn draw(cell: Cell, glyph: Glyph, column: Int, row: Int) -> Bitmap {
   match glyph {
@@ -25,5 +27,6 @@ pub fn draw(cell: Cell, glyph: Glyph, column: Int, row: Int) -> Bitmap {
     :block(block) => blocks.draw(cell, block)
     :shade(shade) => shades.draw(cell, shade, column, row)
     :mosaic(mosaic) => mosaics.draw(cell, mosaic)
+    :braille(dots) => braille.draw(cell, dots)
   }
 }

@@ -63,13 +63,14 @@ fn block_named(name: Str) -> Block {
   }
 }
 
-// The pattern of a name that ends in the numbers of its parts, such as "BLOCK SEXTANT-145".
+// The pattern of a name that ends in the numbers of its parts or dots, such as "BLOCK SEXTANT-145".
 fn pattern_named(name: Str) -> Int {
   (name.cut('-').1 else panic("no parts in {name}")).bytes.sum(digit => 2.pow(Int(digit - '1')))
 }
 
 fn glyph_named(name: Str) -> Glyph {
   if name.starts_with("BLOCK SEXTANT") { return :mosaic(:sextants(pattern_named(name))) }
+  if name.starts_with("BRAILLE PATTERN DOTS") { return :braille(pattern_named(name)) }
   match name.trim_prefix("BOX DRAWINGS ") {
     "LIGHT ARC DOWN AND RIGHT" => :arc(:top_left, :light)
     "LIGHT ARC DOWN AND LEFT" => :arc(:top_right, :light)
@@ -82,6 +83,7 @@ fn glyph_named(name: Str) -> Glyph {
     "MEDIUM SHADE" => :shade(:medium)
     "INVERSE MEDIUM SHADE" => :shade(:inverse_medium)
     "DARK SHADE" => :shade(:dark)
+    "BRAILLE PATTERN BLANK" => :braille(0)
     else => if name.starts_with("BOX") {
       :lines(arms_named(name))
     } else {
@@ -103,7 +105,7 @@ test "every other character is left to the font" {
   }
 
   // The names are from Unicode 14, which has no octants.
-  (named, octants) = (171 + 60, 230 + 6)
+  (named, octants) = (171 + 60 + 256, 230 + 6)
   expect count == named + octants and named_characters().size == named
   expect glyph_of(each('\u{1fb3c}', '\u{1cde6}', '■')) is none
 }

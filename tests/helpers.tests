@@ -54,6 +54,7 @@ pub fn every_glyph() -> List<Glyph> {
   for diagonal in Diagonal.all { glyphs.push(:diagonal(diagonal)) }
   for shade in Shade.all { glyphs.push(:shade(shade)) }
   for mosaic in every_mosaic() { glyphs.push(:mosaic(mosaic)) }
+  for dots in 0..256 { glyphs.push(:braille(dots)) }
   glyphs
 }
 
