@@ -17,6 +17,7 @@ import ./drawing/lines
 import ./drawing/mosaics
 import ./drawing/painting
 import ./drawing/shades
+import ./drawing/triangles
 
 pub type Bitmap = bitmap.Bitmap
 pub type Pixels = cells.Pixels
@@ -36,6 +37,7 @@ pub type Mosaic = mosaics.Mosaic
 pub type Sextants = mosaics.Sextants
 pub type Octants = mosaics.Octants
 pub type Dots = braille.Dots
+pub type Triangle = triangles.Triangle
 pub type Grid = grids.Grid
 
 // Returns a character's glyph, or none if it's one that a font should draw.

@@ -30,6 +30,16 @@ pub fn Bitmap.new(width: Size, height: Size) -> Bitmap {
   Bitmap { width, height, pixels: List.filled(width * height, blank) }
 }
 
+// Returns a bitmap with the coverage that a function gives for each pixel.
+pub fn of_pixels(width: Size, height: Size, coverage: pure fn(Size, Size) -> u8) -> Bitmap {
+  var bitmap = Bitmap.new(width, height)
+  for y in 0..height {
+    for x in 0..width { set(edit bitmap, x, y, coverage(x, y)) }
+  }
+
+  bitmap
+}
+
 pub fn Bitmap.at(self, x: Int, y: Int) -> u8 {
   require 0 <= x < @width, 0 <= y < @height
 

@@ -223,16 +223,20 @@ fn skips_octants(pattern: Octants) -> Bool {
 }
 
 table other_glyph_of(character: Char) -> Glyph? {
-  '╭'         => :arc(:top_left, :light)
-  '╮'         => :arc(:top_right, :light)
-  '╰'         => :arc(:bottom_left, :light)
-  '╯'         => :arc(:bottom_right, :light)
-  '\u{2571}'  => :diagonal(:rising)
-  '\u{2572}'  => :diagonal(:falling)
-  '╳'         => :diagonal(:cross)
-  '░'         => :shade(:light)
-  '▒'         => :shade(:medium)
-  '\u{1fb90}' => :shade(:inverse_medium)
-  '▓'         => :shade(:dark)
-  else        => none
+  '╭'               => :arc(:top_left, :light)
+  '╮'               => :arc(:top_right, :light)
+  '╰'               => :arc(:bottom_left, :light)
+  '╯'               => :arc(:bottom_right, :light)
+  '\u{2571}'        => :diagonal(:rising)
+  '\u{2572}'        => :diagonal(:falling)
+  '╳'               => :diagonal(:cross)
+  '░'               => :shade(:light)
+  '▒'               => :shade(:medium)
+  '\u{1fb90}'       => :shade(:inverse_medium)
+  '▓'               => :shade(:dark)
+  '◢' or '\u{e0ba}' => :triangle(:lower_right)
+  '◣' or '\u{e0b8}' => :triangle(:lower_left)
+  '◤' or '\u{e0bc}' => :triangle(:upper_left)
+  '◥' or '\u{e0be}' => :triangle(:upper_right)
+  else              => none
 }

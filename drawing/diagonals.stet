@@ -13,9 +13,9 @@ pub table Diagonal | rises: Bool | falls: Bool {
 // The endless falling line through the corners (0, 0) and (width, height). Distances from it are
 // scaled by twice the cell's diagonal, which makes that of a pixel's center a whole number. So a
 // pixel's coverage repeats exactly from one cell to the next along the line.
-data Slope { width: F64, height: F64, half_thickness: F64 }
+pub data Slope { width: F64, height: F64, half_thickness: F64 }
 
-fn slope_of(cell: Cell) -> Slope {
+pub fn slope_of(cell: Cell) -> Slope {
   (width, height) = (F64(cell.width), F64(cell.height))
   Slope {
     width,
@@ -24,15 +24,20 @@ fn slope_of(cell: Cell) -> Slope {
   }
 }
 
+// How far a pixel's center is below the line. It's negative above it.
+pub fn Slope.depth(self, x: Int, y: Int) -> F64 {
+  @width * F64(2 * y + 1) - @height * F64(2 * x + 1)
+}
+
 // The exact share of a pixel that the line covers. The pixel needn't be in the cell.
 fn Slope.coverage(self, x: Int, y: Int) -> u8 {
-  distance = (@height * F64(2 * x + 1) - @width * F64(2 * y + 1)).abs()
+  distance = @depth(x, y).abs()
   coverage_of(@share_below(@half_thickness - distance) - @share_below(-@half_thickness - distance))
 }
 
 // The share of a pixel on the near side of a parallel line, at this distance beyond its center. As
 // that line sweeps across, it cuts off a triangle, then a trapezoid, and then all but a triangle.
-fn Slope.share_below(self, distance: F64) -> F64 {
+pub fn Slope.share_below(self, distance: F64) -> F64 {
   longer = max(@width, @height)
   if distance.abs() <= (@width - @height).abs() { return 0.5 + distance / (2.0 * longer) }
   depth = max(0.0, @width + @height - distance.abs())

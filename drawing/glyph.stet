@@ -9,6 +9,7 @@ import ./diagonals { Diagonal }
 import ./lines { Arms }
 import ./mosaics { Mosaic }
 import ./shades { Shade }
+import ./triangles { Triangle }
 
 pub type Glyph =
   | lines(Arms)
@@ -18,6 +19,7 @@ pub type Glyph =
   | shade(Shade)
   | mosaic(Mosaic)
   | braille(Dots)
+  | triangle(Triangle)
 
 pub fn draw(cell: Cell, glyph: Glyph, column: Int, row: Int) -> Bitmap {
   match glyph {
@@ -28,5 +30,6 @@ pub fn draw(cell: Cell, glyph: Glyph, column: Int, row: Int) -> Bitmap {
     :shade(shade) => shades.draw(cell, shade, column, row)
     :mosaic(mosaic) => mosaics.draw(cell, mosaic)
     :braille(dots) => braille.draw(cell, dots)
+    :triangle(triangle) => triangles.draw(cell, triangle)
   }
 }

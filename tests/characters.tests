@@ -84,6 +84,10 @@ fn glyph_named(name: Str) -> Glyph {
     "INVERSE MEDIUM SHADE" => :shade(:inverse_medium)
     "DARK SHADE" => :shade(:dark)
     "BRAILLE PATTERN BLANK" => :braille(0)
+    "BLACK LOWER RIGHT TRIANGLE" => :triangle(:lower_right)
+    "BLACK LOWER LEFT TRIANGLE" => :triangle(:lower_left)
+    "BLACK UPPER LEFT TRIANGLE" => :triangle(:upper_left)
+    "BLACK UPPER RIGHT TRIANGLE" => :triangle(:upper_right)
     else => if name.starts_with("BOX") {
       :lines(arms_named(name))
     } else {
@@ -98,15 +102,20 @@ test "each character is what its Unicode name says" {
   }
 }
 
+test "Powerline's triangles are Unicode's" {
+  expect "\u{e0ba}\u{e0b8}\u{e0bc}\u{e0be}".chars.map(glyph_of) == "◢◣◤◥".chars.map(glyph_of)
+}
+
 test "every other character is left to the font" {
   var count = 0
   for code in 0..=0x10ffff {
     if Char.of(u32(code)) is some(character) and glyph_of(character) is not none { count += 1 }
   }
 
-  // The names are from Unicode 14, which has no octants.
-  (named, octants) = (171 + 60 + 256, 230 + 6)
-  expect count == named + octants and named_characters().size == named
+  // The names are from Unicode 14, which has no octants. Powerline's characters are for private
+  // use.
+  (named, octants, powerline) = (171 + 60 + 256 + 4, 230 + 6, 4)
+  expect count == named + octants + powerline and named_characters().size == named
   expect glyph_of(each('\u{1fb3c}', '\u{1cde6}', '■')) is none
 }
 

@@ -1,4 +1,6 @@
-import seamless { Arm, Arms, Bitmap, Cell, Corner, Diagonal, Glyph, Line, Mosaic, Quadrants, Shade }
+import seamless {
+  Arm, Arms, Bitmap, Cell, Corner, Diagonal, Glyph, Line, Mosaic, Quadrants, Shade, Triangle,
+}
 
 // Generated sizes are kept small, since a test looks at every pixel. Strokes can be too thick to
 // fit.
@@ -55,6 +57,7 @@ pub fn every_glyph() -> List<Glyph> {
   for shade in Shade.all { glyphs.push(:shade(shade)) }
   for mosaic in every_mosaic() { glyphs.push(:mosaic(mosaic)) }
   for dots in 0..256 { glyphs.push(:braille(dots)) }
+  for triangle in Triangle.all { glyphs.push(:triangle(triangle)) }
   glyphs
 }
 
@@ -116,29 +119,44 @@ pub fn count_regions(bitmap: Bitmap, belongs: fn(u8) -> Bool) -> Int {
 pub fn falling_line_coverage(cell: Cell, x: Int, y: Int) -> F64 {
   (width, height) = (F64(cell.width), F64(cell.height))
   length = (width * width + height * height).sqrt()
-  var polygon = [(x, y), (x + 1, y), (x + 1, y + 1), (x, y + 1)].map(p => (F64(p.0), F64(p.1)))
+  var polygon = square_of(x, y)
   for sign in [1.0, -1.0] {
-    depths = polygon.map(p => F64(cell.light) / 2.0 - sign * (height * p.0 - width * p.1) / length)
-    var clipped = List<(F64, F64)>()
-    for i, p in polygon {
-      next = (i + 1) % polygon.size
-      if depths[i] >= 0.0 { clipped.push(p) }
-      if (depths[i] >= 0.0) != (depths[next] >= 0.0) {
-        t = depths[i] / (depths[i] - depths[next])
-        clipped.push((p.0 + t * (polygon[next].0 - p.0), p.1 + t * (polygon[next].1 - p.1)))
-      }
-    }
-
-    polygon = clipped
+    polygon =
+      clip(polygon, (u, v) => F64(cell.light) / 2.0 - sign * (height * u - width * v) / length)
   }
 
+  255.0 * area_of(polygon)
+}
+
+// A pixel's corners.
+pub fn square_of(x: Int, y: Int) -> List<(F64, F64)> {
+  [(x, y), (x + 1, y), (x + 1, y + 1), (x, y + 1)].map(p => (F64(p.0), F64(p.1)))
+}
+
+// The part of a convex polygon where a linear function of the position isn't negative.
+pub fn clip(polygon: [(F64, F64)], depth: fn(F64, F64) -> F64) -> List<(F64, F64)> {
+  depths = polygon.map(p => depth(p.0, p.1))
+  var clipped = List<(F64, F64)>()
+  for i, p in polygon {
+    next = (i + 1) % polygon.size
+    if depths[i] >= 0.0 { clipped.push(p) }
+    if (depths[i] >= 0.0) != (depths[next] >= 0.0) {
+      t = depths[i] / (depths[i] - depths[next])
+      clipped.push((p.0 + t * (polygon[next].0 - p.0), p.1 + t * (polygon[next].1 - p.1)))
+    }
+  }
+
+  clipped
+}
+
+pub fn area_of(polygon: [(F64, F64)]) -> F64 {
   var twice_area = 0.0
   for i, p in polygon {
     next = polygon[(i + 1) % polygon.size]
     twice_area += p.0 * next.1 - next.0 * p.1
   }
 
-  255.0 * twice_area.abs() / 2.0
+  twice_area.abs() / 2.0
 }
 
 pub fn is_rounded(coverage: u8, exact: F64) -> Bool { (F64(coverage) - exact).abs() < 0.501 }

@@ -158,6 +158,10 @@
 259D;QUADRANT UPPER RIGHT
 259E;QUADRANT UPPER RIGHT AND LOWER LEFT
 259F;QUADRANT UPPER RIGHT AND LOWER LEFT AND LOWER RIGHT
+25E2;BLACK LOWER RIGHT TRIANGLE
+25E3;BLACK LOWER LEFT TRIANGLE
+25E4;BLACK UPPER LEFT TRIANGLE
+25E5;BLACK UPPER RIGHT TRIANGLE
 2800;BRAILLE PATTERN BLANK
 2801;BRAILLE PATTERN DOTS-1
 2802;BRAILLE PATTERN DOTS-2
