@@ -16,6 +16,7 @@ import ./drawing/grid as grids
 import ./drawing/lines
 import ./drawing/mosaics
 import ./drawing/painting
+import ./drawing/separators
 import ./drawing/shades
 import ./drawing/triangles
 
@@ -38,6 +39,9 @@ pub type Sextants = mosaics.Sextants
 pub type Octants = mosaics.Octants
 pub type Dots = braille.Dots
 pub type Triangle = triangles.Triangle
+pub type Separator = separators.Separator
+pub type SeparatorShape = separators.Shape
+pub type Direction = separators.Direction
 pub type Grid = grids.Grid
 
 // Returns a character's glyph, or none if it's one that a font should draw.

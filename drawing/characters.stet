@@ -5,6 +5,7 @@ import ./blocks { Block, Quadrants }
 import ./glyph { Glyph }
 import ./lines { Arm, Arms }
 import ./mosaics { Mosaic, Octants, Sextants }
+import ./separators { Separator }
 
 pub fn glyph_of(character: Char) -> Glyph? {
   if character < '─' { return none }
@@ -12,6 +13,7 @@ pub fn glyph_of(character: Char) -> Glyph? {
   if block_of(character) is some(block) { return :block(block) }
   if character is '\u{2800}'..='\u{28ff}' { return :braille(Int(character) - 0x2800) }
   if mosaic_of(character) is some(mosaic) { return :mosaic(mosaic) }
+  if separator_of(character) is some(separator) { return :separator(separator) }
   other_glyph_of(character)
 }
 
@@ -220,6 +222,14 @@ fn skips_octants(pattern: Octants) -> Bool {
     // Whole quadrants, where the first row is like the second, and the third is like the fourth.
     else => (pattern & 0b00_11_00_11) == ((pattern >> 2) & 0b00_11_00_11)
   }
+}
+
+table separator_of(character: Char) -> Separator? {
+  '\u{e0b0}' => Separator { shape: :arrow, points: :right }
+  '\u{e0b1}' => Separator { shape: :arrow, points: :right, is_thin: true }
+  '\u{e0b2}' => Separator { shape: :arrow, points: :left }
+  '\u{e0b3}' => Separator { shape: :arrow, points: :left, is_thin: true }
+  else       => none
 }
 
 table other_glyph_of(character: Char) -> Glyph? {

@@ -8,6 +8,7 @@ import ./cell { Cell, Line }
 import ./diagonals { Diagonal }
 import ./lines { Arms }
 import ./mosaics { Mosaic }
+import ./separators { Separator }
 import ./shades { Shade }
 import ./triangles { Triangle }
 
@@ -20,6 +21,7 @@ pub type Glyph =
   | mosaic(Mosaic)
   | braille(Dots)
   | triangle(Triangle)
+  | separator(Separator)
 
 pub fn draw(cell: Cell, glyph: Glyph, column: Int, row: Int) -> Bitmap {
   match glyph {
@@ -31,5 +33,6 @@ pub fn draw(cell: Cell, glyph: Glyph, column: Int, row: Int) -> Bitmap {
     :mosaic(mosaic) => mosaics.draw(cell, mosaic)
     :braille(dots) => braille.draw(cell, dots)
     :triangle(triangle) => triangles.draw(cell, triangle)
+    :separator(separator) => separators.draw(cell, separator)
   }
 }

@@ -1,5 +1,6 @@
 import seamless {
-  Arm, Arms, Bitmap, Cell, Corner, Diagonal, Glyph, Line, Mosaic, Quadrants, Shade, Triangle,
+  Arm, Arms, Bitmap, Cell, Corner, Diagonal, Glyph, Line, Mosaic, Quadrants, Separator,
+  SeparatorShape, Shade, Triangle,
 }
 
 // Generated sizes are kept small, since a test looks at every pixel. Strokes can be too thick to
@@ -58,6 +59,13 @@ pub fn every_glyph() -> List<Glyph> {
   for mosaic in every_mosaic() { glyphs.push(:mosaic(mosaic)) }
   for dots in 0..256 { glyphs.push(:braille(dots)) }
   for triangle in Triangle.all { glyphs.push(:triangle(triangle)) }
+  for shape in SeparatorShape.all {
+    for is_thin in [false, true] {
+      glyphs.push(:separator(Separator { shape, points: :left, is_thin }))
+      glyphs.push(:separator(Separator { shape, points: :right, is_thin }))
+    }
+  }
+
   glyphs
 }
 
