@@ -153,6 +153,6 @@ fn draw_curve(edit bitmap: Bitmap, x: Bend, y: Bend, rings: Rings) {
 
 // Roughly how much of a pixel at this radius lies between two circles. It takes the pixel to be one
 // unit deep, whichever way the circles cross it.
-fn share_between(radius: F64, low: F64, high: F64) -> F64 {
+pub fn share_between(radius: F64, low: F64, high: F64) -> F64 {
   max(0.0, min(radius + 0.5, high) - max(radius - 0.5, low))
 }

@@ -229,6 +229,10 @@ table separator_of(character: Char) -> Separator? {
   '\u{e0b1}' => Separator { shape: :arrow, points: :right, is_thin: true }
   '\u{e0b2}' => Separator { shape: :arrow, points: :left }
   '\u{e0b3}' => Separator { shape: :arrow, points: :left, is_thin: true }
+  '\u{e0b4}' => Separator { shape: :cap, points: :right }
+  '\u{e0b5}' => Separator { shape: :cap, points: :right, is_thin: true }
+  '\u{e0b6}' => Separator { shape: :cap, points: :left }
+  '\u{e0b7}' => Separator { shape: :cap, points: :left, is_thin: true }
   else       => none
 }
 

@@ -2,11 +2,12 @@
 //
 // Only the upper half of one that points right is worked out. The rest are its mirror images.
 
+import ./arcs { share_between }
 import ./bitmap { Bitmap, coverage_of, of_pixels, solid }
 import ./cell { Cell }
 import ./diagonals { slope_of }
 
-pub type Shape = arrow
+pub type Shape = arrow | cap
 pub type Direction = left | right
 
 // One that points right has its segment on the left. A thin one is just a light line inside the
@@ -25,6 +26,7 @@ fn coverage(cell: Cell, separator: Separator, x: Size, y: Size) -> u8 {
   if column == 0 and not separator.is_thin { return solid }
   coverage_of(match separator.shape {
     :arrow => arrow_share(cell, separator.is_thin, column, row)
+    :cap => cap_share(cell, separator.is_thin, column, row)
   })
 }
 
@@ -45,4 +47,12 @@ fn stretched_share(cell: Cell, is_thin: Bool, x: Int, y: Int) -> F64 {
   thickness =
     2.0 * F64(cell.light) * (4.0 * slope.width * slope.width + slope.height * slope.height).sqrt()
   slope.share_below(depth) - slope.share_below(depth - thickness)
+}
+
+// The quarter circle's center is on the left edge. Below that, the outline runs straight down.
+fn cap_share(cell: Cell, is_thin: Bool, x: Int, y: Int) -> F64 {
+  radius = min(F64(cell.width), F64(cell.height) / 2.0)
+  (dx, dy) = (F64(x) + 0.5, max(0.0, radius - (F64(y) + 0.5)))
+  inner = if is_thin { radius - F64(cell.light) } else { 0.0 }
+  share_between((dx * dx + dy * dy).sqrt(), inner, radius)
 }

@@ -114,7 +114,7 @@ test "every other character is left to the font" {
 
   // The names are from Unicode 14, which has no octants. Powerline's characters are for private
   // use.
-  (named, octants, powerline) = (171 + 60 + 256 + 4, 230 + 6, 8)
+  (named, octants, powerline) = (171 + 60 + 256 + 4, 230 + 6, 12)
   expect count == named + octants + powerline and named_characters().size == named
   expect glyph_of(each('\u{1fb3c}', '\u{1cde6}', '■')) is none
 }
