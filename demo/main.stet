@@ -5,7 +5,8 @@ import seamless { Bitmap, Cell, Grid, Pixels }
 
 const sample: [u8] = embed "sample.txt"
 
-// Paints box drawing and block characters, and saves them as a PGM picture.
+// Paints borders, blocks, mosaics, braille and Powerline separators, and saves them as a PGM
+// picture.
 data Demo {
   width: Pixels,    // a cell's width in pixels
   height: Pixels,   // a cell's height in pixels

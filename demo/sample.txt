@@ -6,3 +6,8 @@
 ╎ ╶╴╺╸╎ ┇ ╷ ╻ ┇ ┊ ▗▄▖ ┊  ╱ ╱╲ ╲   ╱╲╲╱╱╲ ░░░░▒▒▒▒▓▓▓▓████
 ╎ ╶╼╾╴╎ ┇ ╽ ╿ ┇ ┊ ▝▀▘ ┊  ╲ ╲╱ ╱   ╲╱╳╳╲╱ ▁▂▃▄▅▆▇█ █▉▊▋▌▍▎▏
 └╌╌╌╌╌┘ ┗┅┻┅┷┅┛ ╰┈┈┈┈┈╯   ╲╱╲╱    ╱╱╳╳╲╲ ▛▀▀▜ ▚▚▚▚ ▙▄▄▟ ▔▔▕
+
+████   ████  ◢◣   🬵🬻██🬺🬱  𜺠𜷡𜷥██𜷤𜷞𜺣 ⠀⢀⣴⣦⡀⠀⠀⠀⠀⠀⠀⠀⣠⣶⣄⠀
+            ◢██◣ 🬻█🬀  🬁█🬺 𜷥█𜺨  𜺫█𜷤 ⢠⣿⣿⣿⣷⡀⠀⠀⠀⠀⠀⣰⣿⣿⣿⣧
+████   ████ ◥██◤ 🬬█🬏  🬞█🬝 𜶫█𜺣  𜺠█𜵰 ⣿⣿⣿⣿⣿⣷⡀⠀⠀⠀⣰⣿⣿⣿⣿⣿
+████   ████  ◥◤   🬊🬬██🬝🬆  𜺫𜴦𜶫██𜵰𜴗𜺨 ⣿⣿⣿⣿⣿⣿⣿⣄⣀⣼⣿⣿⣿⣿⣿⣿

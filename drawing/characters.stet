@@ -237,20 +237,22 @@ table separator_of(character: Char) -> Separator? {
 }
 
 table other_glyph_of(character: Char) -> Glyph? {
-  '╭'               => :arc(:top_left, :light)
-  '╮'               => :arc(:top_right, :light)
-  '╰'               => :arc(:bottom_left, :light)
-  '╯'               => :arc(:bottom_right, :light)
-  '\u{2571}'        => :diagonal(:rising)
-  '\u{2572}'        => :diagonal(:falling)
-  '╳'               => :diagonal(:cross)
-  '░'               => :shade(:light)
-  '▒'               => :shade(:medium)
-  '\u{1fb90}'       => :shade(:inverse_medium)
-  '▓'               => :shade(:dark)
-  '◢' or '\u{e0ba}' => :triangle(:lower_right)
-  '◣' or '\u{e0b8}' => :triangle(:lower_left)
-  '◤' or '\u{e0bc}' => :triangle(:upper_left)
-  '◥' or '\u{e0be}' => :triangle(:upper_right)
-  else              => none
+  '╭'                      => :arc(:top_left, :light)
+  '╮'                      => :arc(:top_right, :light)
+  '╰'                      => :arc(:bottom_left, :light)
+  '╯'                      => :arc(:bottom_right, :light)
+  '\u{2571}'               => :diagonal(:rising)
+  '\u{2572}'               => :diagonal(:falling)
+  '╳'                      => :diagonal(:cross)
+  '░'                      => :shade(:light)
+  '▒'                      => :shade(:medium)
+  '\u{1fb90}'              => :shade(:inverse_medium)
+  '▓'                      => :shade(:dark)
+  '\u{e0bb}' or '\u{e0bd}' => :diagonal(:rising)
+  '\u{e0b9}' or '\u{e0bf}' => :diagonal(:falling)
+  '◢' or '\u{e0ba}'        => :triangle(:lower_right)
+  '◣' or '\u{e0b8}'        => :triangle(:lower_left)
+  '◤' or '\u{e0bc}'        => :triangle(:upper_left)
+  '◥' or '\u{e0be}'        => :triangle(:upper_right)
+  else                     => none
 }

@@ -102,7 +102,9 @@ test "each character is what its Unicode name says" {
   }
 }
 
-test "Powerline's triangles are Unicode's" {
+test "Powerline's triangles and slanted lines are Unicode's" {
+  expect "\u{e0b9}\u{e0bf}\u{e0bb}\u{e0bd}".chars.map(glyph_of)
+    == "\u{2572}\u{2572}\u{2571}\u{2571}".chars.map(glyph_of)
   expect "\u{e0ba}\u{e0b8}\u{e0bc}\u{e0be}".chars.map(glyph_of) == "◢◣◤◥".chars.map(glyph_of)
 }
 
@@ -114,9 +116,9 @@ test "every other character is left to the font" {
 
   // The names are from Unicode 14, which has no octants. Powerline's characters are for private
   // use.
-  (named, octants, powerline) = (171 + 60 + 256 + 4, 230 + 6, 12)
+  (named, octants, powerline) = (171 + 60 + 256 + 4, 230 + 6, 16)
   expect count == named + octants + powerline and named_characters().size == named
-  expect glyph_of(each('\u{1fb3c}', '\u{1cde6}', '■')) is none
+  expect glyph_of(each('\u{e0af}', '\u{e0c0}', '\u{1fb3c}', '\u{1cde6}', '■')) is none
 }
 
 test "complementary characters fill a cell exactly once" {

@@ -181,3 +181,11 @@ test "joints go only where both diagonals are" (sizes: Sizes) {
 
   expect paint(sizes.cell(), grid) == plain_paint(sizes.cell(), grid, 0, 0)
 }
+
+test "Powerline's slanted lines are joined to diagonals" {
+  cell = Cell(8, 16)
+  expect paint(cell, Grid.of_text("\u{e0b9}\n \u{2572}"))
+    == paint(cell, Grid.of_text("\u{2572}\n \u{2572}"))
+  expect paint(cell, Grid.of_text(" \u{e0bb}\n\u{e0bd}"))
+    == paint(cell, Grid.of_text(" \u{2571}\n\u{2571}"))
+}
