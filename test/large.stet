@@ -2,17 +2,18 @@
 import seamless { Bitmap, Cell, Glyph, Grid, draw, glyph_of, paint }
 
 fn every_glyph() -> List<Glyph> {
-  List.filled_by(160, i => u32(0x2500 + i)).filter_map(code => glyph_of(try Char.of(code)))
+  List.filled_by(0x20000, code => u32(code)).filter_map(code => glyph_of(try Char.of(code)))
 }
 
 fn has_ink(bitmap: Bitmap) -> Bool { bitmap.pixels.any(coverage => coverage > 0) }
 
 fn main() {
   glyphs = every_glyph()
-  if glyphs.size != 160 { panic("some characters have no glyph") }
+  if glyphs.size != 743 { panic("some characters have no glyph") }
   for cell in [Cell(65_535, 8), Cell(8, 65_535)] {
     for i, glyph in glyphs {
-      if not has_ink(draw(cell, glyph)) { panic("character {i} is blank") }
+      should_have_ink = glyph != :braille(0)
+      if has_ink(draw(cell, glyph)) != should_have_ink { panic("character {i} has the wrong ink") }
     }
   }
 
@@ -20,13 +21,15 @@ fn main() {
   cell = Cell(9, 19)
   var grid = Grid(7680 / cell.width, 4320 / cell.height)
   for row in 0..grid.rows {
-    for column in 0..grid.columns { grid.set(column, row, glyphs[(row * 7 + column) % 160]) }
+    for column in 0..grid.columns {
+      grid.set(column, row, glyphs[(row * 7 + column) % glyphs.size])
+    }
   }
 
   picture = paint(cell, grid)
   for row in 0..grid.rows {
     for column in 0..grid.columns {
-      expected = draw(cell, glyphs[(row * 7 + column) % 160], column, row)
+      expected = draw(cell, glyphs[(row * 7 + column) % glyphs.size], column, row)
       for y in 0..cell.height {
         start = (row * cell.height + y) * picture.width + column * cell.width
         if picture.pixels[start..start + cell.width] != expected.pixels.chunk(y, cell.width) {
