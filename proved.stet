@@ -1,9 +1,9 @@
 // The package's rules, stated about the bitmaps that its users get. Users can't import this file.
 
-part proved/arcs, proved/junctions, proved/painting
+part proved/arcs, proved/junctions, proved/mosaics, proved/painting
 
 import ./seamless {
-  Arm, Arms, Bitmap, Block, Cell, Corner, Glyph, Grid, Line, Shade, draw, paint, repaint,
+  Arm, Arms, Bitmap, Block, Cell, Corner, Glyph, Grid, Line, Mosaic, Shade, draw, paint, repaint,
 }
 import ./drawing/arcs { Rings, is_beyond, is_touched, is_within }
 import ./drawing/lines { Side }

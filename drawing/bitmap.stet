@@ -30,11 +30,27 @@ pub fn Bitmap.new(width: Size, height: Size) -> Bitmap {
   Bitmap { width, height, pixels: List.filled(width * height, blank) }
 }
 
-// Returns a bitmap with the coverage that a function gives for each pixel.
+// Returns a cell's bitmap, with the coverage that a function gives for each pixel.
 pub fn of_pixels(width: Size, height: Size, coverage: pure fn(Size, Size) -> u8) -> Bitmap {
+  require width <= 65_535, height <= 65_535
+
+  claim result.width == width and result.height == height
+  claim every y in 0..height {
+    every x in 0..width { result.at(x, y) == coverage(x, y) }
+  }
+
   var bitmap = Bitmap.new(width, height)
   for y in 0..height {
-    for x in 0..width { set(edit bitmap, x, y, coverage(x, y)) }
+    for x in 0..width {
+      invariant bitmap.width == width and bitmap.height == height
+      invariant every j in 0..y {
+        every i in 0..width { bitmap.at(i, j) == coverage(i, j) }
+      }
+
+      invariant every i in 0..x { bitmap.at(i, y) == coverage(i, y) }
+
+      set(edit bitmap, x, y, coverage(x, y))
+    }
   }
 
   bitmap

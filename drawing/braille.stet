@@ -1,22 +1,34 @@
 // Braille patterns, as square dots in the parts of an octant mosaic.
 
-import arrays
-import ./bitmap { Bitmap, Span }
+import ./bitmap { Bitmap, Span, blank, solid }
 import ./cell { Cell }
-import ./mosaics { Octants, columns, draw_parts, has_bit, octant_rows }
+import ./mosaics { Octants, columns, draw_parts, has_bit, is_in_parts, octant_rows }
 
 // Bit n - 1 is set for dot n. Dots 1, 2, 3 and 7 run down the left, and 4, 5, 6 and 8 down the
 // right.
 pub type Dots = Int where 0 <= it <= 255
 
 pub fn draw(cell: Cell, dots: Dots) -> Bitmap {
+  spec spans = lay_out(cell)
+  claim result.width == cell.width and result.height == cell.height
+  claim every y in 0..cell.height {
+    every x in 0..cell.width {
+      result.at(x, y)
+        == if is_in_parts(spans.0, spans.1, parts_with(dots), x, y) { solid } else { blank }
+    }
+  }
+
+  (across, down) = lay_out(cell)
+  draw_parts(cell, across, down, parts_with(dots))
+}
+
+// The columns and the rows that dots lie in.
+fn lay_out(cell: Cell) -> ([Span; 2], [Span; 4]) {
   (across, down) = (columns(cell), octant_rows(cell))
   side = (min(shortest(across, cell.width), shortest(down, cell.height)) + 1) / 2
-  draw_parts(
-    cell,
-    arrays.map(across, part => dot_in(part, side)),
-    arrays.map(down, part => dot_in(part, side)),
-    parts_with(dots),
+  (
+    [dot_in(across[0], side), dot_in(across[1], side)],
+    [dot_in(down[0], side), dot_in(down[1], side), dot_in(down[2], side), dot_in(down[3], side)],
   )
 }
 

@@ -15,6 +15,11 @@ pub type Direction = left | right
 pub data Separator { shape: Shape, points: Direction, is_thin: Bool = false }
 
 pub fn draw(cell: Cell, separator: Separator) -> Bitmap {
+  claim result.width == cell.width and result.height == cell.height
+  claim every y in 0..cell.height {
+    every x in 0..cell.width { result.at(x, y) == coverage(cell, separator, x, y) }
+  }
+
   of_pixels(cell.width, cell.height, (x, y) => coverage(cell, separator, x, y))
 }
 

@@ -16,11 +16,16 @@ pub table Triangle.complement(self) -> Triangle {
 }
 
 pub fn draw(cell: Cell, triangle: Triangle) -> Bitmap {
+  claim result.width == cell.width and result.height == cell.height
+  claim every y in 0..cell.height {
+    every x in 0..cell.width { result.at(x, y) == coverage(cell, triangle, x, y) }
+  }
+
   of_pixels(cell.width, cell.height, (x, y) => coverage(cell, triangle, x, y))
 }
 
 // Only a lower triangle's share is rounded. An upper one has what's left, so the two always add up.
-fn coverage(cell: Cell, triangle: Triangle, x: Int, y: Int) -> u8 {
+fn coverage(cell: Cell, triangle: Triangle, x: Size, y: Size) -> u8 {
   mirrored_x = cell.width - 1 - x
   match triangle {
     :lower_left => lower_left(cell, x, y)
