@@ -1,12 +1,15 @@
 // The package's rules, stated about the bitmaps that its users get. Users can't import this file.
 
-part proved/arcs, proved/junctions, proved/mosaics, proved/painting
+part proved/arcs, proved/braille, proved/junctions, proved/mosaics, proved/painting
 
 import ./seamless {
-  Arm, Arms, Bitmap, Block, Cell, Corner, Glyph, Grid, Line, Mosaic, Shade, draw, paint, repaint,
+  Arm, Arms, Bitmap, Block, Cell, Corner, Dots, Glyph, Grid, Line, Mosaic, Shade, draw, paint,
+  repaint,
 }
 import ./drawing/arcs { Rings, is_beyond, is_touched, is_within }
+import ./drawing/braille
 import ./drawing/lines { Side }
+import ./drawing/mosaics { has_bit }
 import ./drawing/painting { joint_pixel }
 import ./drawing/shades { pattern }
 

@@ -23,7 +23,7 @@ pub fn draw(cell: Cell, dots: Dots) -> Bitmap {
 }
 
 // The columns and the rows that dots lie in.
-fn lay_out(cell: Cell) -> ([Span; 2], [Span; 4]) {
+pub fn lay_out(cell: Cell) -> ([Span; 2], [Span; 4]) {
   (across, down) = (columns(cell), octant_rows(cell))
   side = (min(shortest(across, cell.width), shortest(down, cell.height)) + 1) / 2
   (
@@ -50,7 +50,7 @@ fn dot_in(part: Span, side: Size) -> Span {
 }
 
 // The octant parts that these dots are in.
-fn parts_with(dots: Dots) -> Octants {
+pub fn parts_with(dots: Dots) -> Octants {
   var parts = 0
   for bit, dot in [1, 4, 2, 5, 3, 6, 7, 8] {
     if has_bit(dots, dot - 1) { parts += 1 << bit }

@@ -1,4 +1,4 @@
-// Where mosaics and braille have their ink.
+// Where mosaics have their ink.
 
 part of proved
 
