@@ -1,16 +1,17 @@
 // The package's rules, stated about the bitmaps that its users get. Users can't import this file.
 
-part proved/arcs, proved/braille, proved/junctions, proved/mosaics, proved/painting
+part proved/arcs, proved/braille, proved/junctions, proved/mosaics, proved/painting, proved/prompts
 
 import ./seamless {
-  Arm, Arms, Bitmap, Block, Cell, Corner, Dots, Glyph, Grid, Line, Mosaic, Shade, draw, paint,
-  repaint,
+  Arm, Arms, Bitmap, Block, Cell, Corner, Dots, Glyph, Grid, Line, Mosaic, Separator, Shade,
+  Triangle, draw, paint, repaint,
 }
 import ./drawing/arcs { Rings, is_beyond, is_touched, is_within }
 import ./drawing/braille
 import ./drawing/lines { Side }
 import ./drawing/mosaics { has_bit }
 import ./drawing/painting { joint_pixel }
+import ./drawing/separators
 import ./drawing/shades { pattern }
 
 // Two strokes, the gap between them and a blank pixel on each side have to fit both ways.

@@ -23,7 +23,7 @@ pub fn draw(cell: Cell, separator: Separator) -> Bitmap {
   of_pixels(cell.width, cell.height, (x, y) => coverage(cell, separator, x, y))
 }
 
-fn coverage(cell: Cell, separator: Separator, x: Size, y: Size) -> u8 {
+pub fn coverage(cell: Cell, separator: Separator, x: Size, y: Size) -> u8 {
   column = if separator.points is :right { x } else { cell.width - 1 - x }
   row = min(y, cell.height - 1 - y)
 
