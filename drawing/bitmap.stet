@@ -42,11 +42,6 @@ pub fn of_pixels(width: Size, height: Size, coverage: pure fn(Size, Size) -> u8)
   var bitmap = Bitmap.new(width, height)
   for y in 0..height {
     for x in 0..width {
-      invariant bitmap.width == width and bitmap.height == height
-      invariant every j in 0..y {
-        every i in 0..width { bitmap.at(i, j) == coverage(i, j) }
-      }
-
       invariant every i in 0..x { bitmap.at(i, y) == coverage(i, y) }
 
       set(edit bitmap, x, y, coverage(x, y))

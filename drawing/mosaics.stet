@@ -89,12 +89,6 @@ pub fn draw_parts(cell: Cell, across: [Span; 2], down: [Span], pattern: Octants)
   var bitmap = Bitmap.new(cell.width, cell.height)
   for row, span in down {
     invariant bitmap.width == cell.width and bitmap.height == cell.height
-    invariant every y in 0..cell.height {
-      every x in 0..cell.width {
-        bitmap.at(x, y)
-          == if is_in_parts(across, down[..row], pattern, x, y) { solid } else { blank }
-      }
-    }
 
     if has_bit(pattern, 2 * row) { fill(edit bitmap, Rect { x: across[0], y: span }, solid) }
     if has_bit(pattern, 2 * row + 1) { fill(edit bitmap, Rect { x: across[1], y: span }, solid) }

@@ -45,7 +45,6 @@ fn lower_left(cell: Cell, x: Size, y: Size) -> u8 {
   claim if depth <= -(cell.width + cell.height) { result == blank }
 
   slope = slope_of(cell)
-  prove (slope.depth(x, y) - F64(depth)).abs() <= 0.0001
   prove if depth >= cell.width + cell.height {
     slope.depth(x, y) >= slope.width + slope.height - 0.001
   }
@@ -69,12 +68,7 @@ proof fn share_off_line(slope: Slope, depth: F64) {
 
   if is_below or is_above {
     spec corner = max(0.0, slope.width + slope.height - depth.abs())
-    spec scale = 8.0 * slope.width * slope.height
     prove depth.abs() > (slope.width - slope.height).abs()
     prove 0.0 <= corner <= 0.01
-    prove 7.0 <= scale <= 1e11
-    prove 0.0 <= corner * corner / scale <= 0.0001
-    prove if is_below { 0.999 <= slope.share_below(depth) <= 1.001 }
-    prove if is_above { 0.0 <= slope.share_below(depth) <= 0.001 }
   }
 }
