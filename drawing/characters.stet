@@ -7,10 +7,15 @@ import ./lines { Arm, Arms }
 import ./mosaics { Mosaic, Octants, Sextants }
 import ./separators { Separator }
 
-pub fn glyph_of(character: Char) -> Glyph? {
-  if character < '─' { return none }
+// Most of a screen is text and borders, so those are settled first, and without a call.
+pub inline fn glyph_of(character: Char) -> Glyph? {
+  if character < '─' or '\u{28ff}' < character < '\u{e0b0}' { return none }
   if arms_of(character) is some(arms) { return :lines(arms) }
   if block_of(character) is some(block) { return :block(block) }
+  rarer_glyph_of(character)
+}
+
+fn rarer_glyph_of(character: Char) -> Glyph? {
   if character is '\u{2800}'..='\u{28ff}' { return :braille(Int(character) - 0x2800) }
   if mosaic_of(character) is some(mosaic) { return :mosaic(mosaic) }
   if separator_of(character) is some(separator) { return :separator(separator) }
