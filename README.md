@@ -1,6 +1,6 @@
 # seamless
 
-Draws a terminal's box borders, blocks, shades, arcs and diagonals for any cell size, so that neighboring characters connect without gaps. Ask it about each character before you ask the font.
+Draws a terminal's box borders, blocks, shades, arcs, diagonals, mosaics, braille, corner triangles and Powerline separators for any cell size, so that neighboring characters connect without gaps. Ask it about each character before you ask the font.
 
 Add it to a project with `stet add PATH/TO/THIS/FOLDER local/seamless`.
 
@@ -36,13 +36,23 @@ the left edge has coverage 255
 | Call | What it does |
 |-|-|
 | `Cell(width, height, stroke)` | Describes a cell of 1 to 65,535 pixels each way. `stroke` is optional, and is a light line's thickness. One that doesn't fit is thinned, and `cell.light` says what's used. |
-| `glyph_of(character)` | Returns the glyph for U+2500 to U+259F, and for their complements at U+1FB82 to U+1FB8B and U+1FB90. |
+| `glyph_of(character)` | Returns the glyph for any of the characters below. |
 | `draw(cell, glyph, column, row)` | Returns a `Bitmap`, whose `pixels` has a byte of coverage from 0 to 255 for each pixel, row by row. |
 | `Grid(columns, rows)`, `Grid.of_text(text)` | Makes a grid of glyphs, with `get(column, row)` and `set(column, row, glyph)`. `of_text` takes plain text, so remove color codes and other escape sequences first. |
 | `paint(cell, grid, column, row)` | Returns one bitmap of the whole grid. `repaint` does the same in a bitmap that you keep. |
 | `joint(cell, diagonal)` | Returns the piece that joins two diagonals end to end. |
 
-A glyph is `:lines(arms)`, `:arc(corner, line)`, `:diagonal(diagonal)`, `:block(block)` or `:shade(shade)`. Blocks and shades have a `complement()`.
+| Glyph | Characters |
+|-|-|
+| `:lines(arms)`, `:arc(corner, line)`, `:diagonal(diagonal)` | U+2500 to U+257F. Powerline's U+E0B9, U+E0BB, U+E0BD and U+E0BF are diagonals too. |
+| `:block(block)`, `:shade(shade)` | U+2580 to U+259F, and their complements at U+1FB82 to U+1FB8B and U+1FB90. |
+| `:mosaic(:sextants(pattern))` | U+1FB00 to U+1FB3B. |
+| `:mosaic(:octants(pattern))` | U+1CD00 to U+1CDE5, U+1CEA0, U+1CEA3, U+1CEA8, U+1CEAB, U+1FBE6 and U+1FBE7. |
+| `:braille(dots)` | U+2800 to U+28FF. |
+| `:triangle(triangle)` | ◢ ◣ ◤ ◥, and Powerline's U+E0B8, U+E0BA, U+E0BC and U+E0BE. |
+| `:separator(Separator { shape, points, is_thin })` | U+E0B0 to U+E0B7. It's an `:arrow` or a `:cap`, and points `:left` or `:right`. |
+
+A mosaic's parts are numbered from 1, left to right and then down. Its pattern has bit n−1 set for part n, and needn't have a character. Braille's bit n−1 is dot n. Blocks, shades, mosaics and triangles have a `complement()`, as in `Mosaic.octants(0b1001).complement()`.
 
 `paint` does all that's needed for neighbors to join. If you place bitmaps yourself, as from a texture atlas, two things are up to you:
 - **Pass `draw` the cell's column and row on the screen,** or shades will have seams at odd cell sizes. Only whether they're odd matters, so a shade has four bitmaps at most.
@@ -56,7 +66,7 @@ This paints demo/sample.txt in cells of 9 by 18 pixels, as a PGM picture. Add `-
     stet build demo/main.stet -o tmp/demo
     tmp/demo 9 18 tmp/sample.pgm
 
-bench/main.stet times the package. With cells of 10 by 20, we measured about 0.1 µs to draw a character and 0.6 ms to paint a 4K screen that's full of them, on one core.
+bench/main.stet times the package. With cells of 10 by 20, we measured about 0.1 µs to draw a border or a block and 0.6 ms to paint a 4K screen that's full of them, on one core.
 
 ## What's proved
 These hold at every cell size and stroke. Most are stated in proved.stet and proved/.
@@ -79,6 +89,18 @@ These hold at every cell size and stroke. Most are stated in proved.stet and pro
 - A block or a shade and its `complement()` fill a cell exactly once.
 - A shade's pixel depends only on its position on the screen, and no other glyph depends on where it is.
 
+**Mosaics and braille**
+- A mosaic is solid in the parts that its pattern has, and blank in the others. Its columns are cut where ▌ is. Sextants' rows are cut at the nearest pixel to each third, and octants' where 🮂, ▀ and ▂ are.
+- A mosaic and its `complement()` fill a cell exactly once. A pattern with the same shape as a block character has the same pixels.
+- Braille is blank apart from its dots. Each is a solid square at the middle of its octant part, with half the side of the smallest part that has pixels, rounded up.
+- In cells of at least 4 by 8, no two dots touch, even across cells.
+
+**Triangles and separators**
+- The coverages of a triangle and its `complement()` add up to 255 at every pixel.
+- A triangle is solid in each pixel that's wholly inside it, and blank in each that's wholly outside. The grays along its slanted side are only tested.
+- A solid arrow or cap has a whole solid column beside its segment.
+- A separator that points left is the exact mirror image of the one that points right, and each is the same upside down. The rest of its shape is only tested.
+
 **Grids and painting**
 - A new grid is empty. `get` returns the last glyph that was `set` in that cell.
 - Each cell of what `paint` or `repaint` makes is the bitmap that `draw` returns for its glyph and position, or blank if it has none. The only other ink is a `joint`, centered on each corner where two diagonals meet end to end. The joint's shape is only tested.
@@ -90,7 +112,8 @@ These hold at every cell size and stroke. Most are stated in proved.stet and pro
 - That a junction's ink and channels make the right number of connected pieces, by a flood fill of all 256 mixes of solid arms. The same for arcs, in cells of up to about 300 pixels, which shows that their strokes are unbroken.
 - The number, size and rhythm of dashes.
 - The grays of arcs, and the shapes of diagonals and their joints. Coverage is compared with areas that are worked out another way.
-- Which glyph each character has, against Unicode's names, and that the characters which should be complements are.
+- The grays of triangles, including who gets a pixel that's cut in half, and the shapes of arrows and caps. Triangles and arrows are compared with clipped polygons, and caps with arcs and sampled areas.
+- Which glyph each character has, against Unicode's names (or for octants and Powerline, lists of their own), and that the characters which should be complements are.
 - How `Grid.of_text` lays out text, including that borders line up around any character. Nothing is proved of it, or of whether making and filling a grid can panic.
 
 A position outside a grid or a bitmap is checked at run time, and panics. So does a grid or a picture whose size overflows, and a cell size or a stroke of 0. A terminal may report 0 when it doesn't know its size in pixels, so check that with `Pixels.of`.

@@ -1,5 +1,6 @@
-// Draws a terminal's box borders, blocks, shades, arcs and diagonals for any cell size, so that
-// neighboring characters connect without gaps.
+// Draws a terminal's box borders, blocks, shades, arcs, diagonals, mosaics, braille, corner
+// triangles and Powerline separators for any cell size, so that neighboring characters connect
+// without gaps.
 
 pub module
 
