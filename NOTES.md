@@ -1,7 +1,7 @@
 # Notes
 
 ## Open questions about the spec
-- **Is a cap's radius rounded when half the height isn't a whole number?** We say no, so in a cell of 9 by 17 it's 8.5, and the cap's last column is about half inked at its tip.
+None.
 
 ## Rules that must always hold
 1. **My borders never break.** Matching arms meet at identical pixels across every cell boundary, at every cell size, whatever else is in the two cells.
@@ -14,6 +14,8 @@
 8. **A mosaic or a triangle and its complement fill a cell exactly once.** Their coverages add up to 255 at every pixel.
 9. **Mosaics line up with blocks.** A pattern with the same shape as a block character has the same pixels.
 10. **A solid arrow or cap meets its segment with no seam,** at every cell size. Its whole column on that side is solid.
+11. **When I change one cell, sending the rectangle is enough.** No pixel outside it changes.
+12. **Changing one cell is no more work in a large grid than in a small one,** if the picture is the right size.
 
 ## Other rules
 
@@ -41,7 +43,7 @@
 ### Triangles and Powerline separators
 - A corner triangle fills half the cell, corner to corner. A lower one's grays are rounded, and the opposite one has the rest. So a pixel that's cut exactly in half gives 128 to the lower one.
 - An arrow runs from the two left corners to the middle of the right edge.
-- A cap is two quarter circles from the left corners, joined by a straight side if they don't meet. Their radius is the smaller of the width and half the height.
+- A cap is two quarter circles from the left corners, joined by a straight side if they don't meet. Their radius is the smaller of the width and half the height. It isn't rounded, so in a cell of 9 by 17 it's 8.5.
 - A thin arrow or cap is the part of the shape within a light line's thickness of its outline, leaving out the left edge. Its left column isn't made solid.
 - The separators that point left are exact mirror images of those that point right, and all eight are the same upside down.
 - Powerline's slanted lines are ╲ and ╱, joints included.
@@ -51,3 +53,10 @@
 - Diagonals are only joined within one grid. So a terminal that paints a row at a time has lines that narrow at each row's edge, unless it adds each `joint` itself.
 - `Grid.of_text` gives wide characters two cells and accents none, and has a tab stop every 8 columns. A character that has a glyph always gets one cell to itself, whatever is beside it.
 - `Grid.of_text` doesn't understand escape sequences. A color code takes up cells, and pushes what's after it to the right. A backspace or a lone carriage return does nothing.
+
+### Changing one cell
+- The picture ends up just as painting the changed grid would make it. So a diagonal's joints come and go with it, and the rectangle can reach into the eight cells around it.
+- The rectangle is the smallest that holds every pixel whose coverage changed. If none did there's no rectangle, but the grid still takes the glyph.
+- A picture of the wrong width or height is painted afresh, and the rectangle is all of it.
+- A picture of the right size is taken to be up to date. If it isn't, only the cell is put right, and the eight around it if the old or the new glyph is a diagonal. The rectangle still holds just the pixels that changed.
+- A position outside the grid panics, as in `Grid.set`, before anything has changed.
