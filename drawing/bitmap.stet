@@ -13,9 +13,20 @@ pub fn Span.overlap(self, other: Span) -> Span {
   Span { start: max(@start, other.start), end: min(@end, other.end) }
 }
 
+// A span of columns and a span of rows.
 pub data Rect { x: Span, y: Span }
 
 pub fn Rect.has(self, x: Int, y: Int) -> Bool { @x.has(x) and @y.has(y) }
+
+// The smallest rectangle that holds both. One with no pixels has to be given as none.
+pub fn enclose(first: Rect?, second: Rect?) -> Rect? {
+  a = first else return second
+  b = second else return first
+  Rect {
+    x: Span { start: min(a.x.start, b.x.start), end: max(a.x.end, b.x.end) },
+    y: Span { start: min(a.y.start, b.y.start), end: max(a.y.end, b.y.end) },
+  }
+}
 
 // One byte of coverage for each pixel, row by row from the top left, with no padding.
 pub data Bitmap { width: Size, height: Size, pixels: List<u8> } where pixels.size == width * height
@@ -111,6 +122,25 @@ pub fn set(edit bitmap: Bitmap, x: Int, y: Int, coverage: u8) {
 // Adds ink to a pixel, unless it already has more.
 pub fn darken(edit bitmap: Bitmap, x: Int, y: Int, coverage: u8) {
   set(edit bitmap, x, y, max(bitmap.at(x, y), coverage))
+}
+
+// Copies a piece into a bitmap, and returns the smallest rectangle around the pixels that changed.
+pub fn paste(edit bitmap: Bitmap, piece: Bitmap, left: Size, top: Size) -> Rect? {
+  require left + piece.width <= bitmap.width, top + piece.height <= bitmap.height
+
+  var changed: Rect? = none
+  for y in top..top + piece.height {
+    for x in left..left + piece.width {
+      coverage = piece.at(x - left, y - top)
+      if bitmap.at(x, y) != coverage {
+        set(edit bitmap, x, y, coverage)
+        pixel = Rect { x: Span { start: x, end: x + 1 }, y: Span { start: y, end: y + 1 } }
+        changed = enclose(changed, pixel)
+      }
+    }
+  }
+
+  changed
 }
 
 // The coverage of a pixel with this share of its area inked.
