@@ -3,7 +3,7 @@
 // Each glyph is drawn once, as a tile. The picture is then written from top to bottom, a line of
 // pixels at a time, by copying from the tiles.
 
-part painting_proofs
+part changing, painting_proofs
 
 import ./bitmap { Bitmap, blank, darken }
 import ./cell { Cell, Pixels }
