@@ -22,6 +22,8 @@ import ./drawing/shades
 import ./drawing/triangles
 
 pub type Bitmap = bitmap.Bitmap
+pub type Rect = bitmap.Rect
+pub type Span = bitmap.Span
 pub type Pixels = cells.Pixels
 pub type Cell = cells.Cell
 pub type Line = cells.Line
@@ -81,4 +83,26 @@ pub fn paint(cell: Cell, grid: Grid, column: Int = 0, row: Int = 0) -> Bitmap {
 // Like `paint`, but replaces a picture, and reuses its memory if it's the right size.
 pub fn repaint(edit picture: Bitmap, cell: Cell, grid: Grid, column: Int = 0, row: Int = 0) {
   painting.paint(edit picture, cell, grid, column, row)
+}
+
+// Puts a glyph in one cell of a grid, or empties it, and updates the picture that was painted from
+// the grid. Returns the smallest rectangle that holds every pixel that changed, or none if none
+// did.
+//
+// `column` and `row` are the cell's position in the grid. `first_column` and `first_row` are the
+// position that `paint` was given. A picture of the right size is taken to be up to date. Any other
+// is painted afresh, and the rectangle is all of it.
+pub fn change_cell(
+  edit picture: Bitmap,
+  cell: Cell,
+  edit grid: Grid,
+  column: Int,
+  row: Int,
+  glyph: Glyph?,
+  first_column: Int = 0,
+  first_row: Int = 0,
+) -> Rect? {
+  require 0 <= column < grid.columns, 0 <= row < grid.rows
+
+  painting.change_cell(edit picture, cell, edit grid, first_column, first_row, column, row, glyph)
 }

@@ -1,6 +1,59 @@
-// Paints single cells, for changes to a picture that's already painted.
+// Changes one cell of a grid that's already painted, by painting just the cells that it can affect.
 
 part of painting
+
+pub fn change_cell(
+  edit picture: Bitmap,
+  cell: Cell,
+  edit grid: Grid,
+  first_column: Int,
+  first_row: Int,
+  column: Int,
+  row: Int,
+  glyph: Glyph?,
+) -> Rect? {
+  require 0 <= column < grid.columns, 0 <= row < grid.rows
+
+  // A diagonal's joints come and go with it, and they lie partly in the cells around it.
+  reach = if is_diagonal(grid.get(column, row)) or is_diagonal(glyph) { 1 } else { 0 }
+  grid.set(column, row, glyph)
+
+  if picture.width != grid.columns * cell.width or picture.height != grid.rows * cell.height {
+    paint(edit picture, cell, grid, first_column, first_row)
+    return Rect {
+      x: Span { start: 0, end: picture.width },
+      y: Span { start: 0, end: picture.height },
+    }
+  }
+
+  cells = Rect { x: around(column, reach, grid.columns), y: around(row, reach, grid.rows) }
+  repaint_cells(edit picture, cell, grid, first_column, first_row, cells)
+}
+
+// The columns or rows that are within reach of one, out of so many.
+fn around(at: Size, reach: Size, count: Size) -> Span {
+  Span { start: max(at - reach, 0), end: min(at + reach + 1, count) }
+}
+
+// Paints these columns and rows again, and returns the smallest rectangle around what changed.
+fn repaint_cells(
+  edit picture: Bitmap,
+  cell: Cell,
+  grid: Grid,
+  first_column: Int,
+  first_row: Int,
+  cells: Rect,
+) -> Rect? {
+  var changed: Rect? = none
+  for row in cells.y.start..cells.y.end {
+    for column in cells.x.start..cells.x.end {
+      tile = paint_cell(cell, grid, first_column, first_row, column, row)
+      changed = enclose(changed, paste(edit picture, tile, column * cell.width, row * cell.height))
+    }
+  }
+
+  changed
+}
 
 // Returns one cell of the picture that `paint` makes. It only looks at that cell and those around
 // it.
@@ -51,6 +104,8 @@ fn join_corner(
     add_clipped_joint(edit tile, joint(cell, :rising), corner_x, corner_y)
   }
 }
+
+fn is_diagonal(entry: Glyph?) -> Bool { entry is some(:diagonal(_)) }
 
 fn is_falling(entry: Glyph?) -> Bool { entry is some(:diagonal(diagonal)) and diagonal.falls }
 

@@ -5,7 +5,7 @@
 
 part changing, painting_proofs
 
-import ./bitmap { Bitmap, blank, darken }
+import ./bitmap { Bitmap, Rect, Span, blank, darken, enclose, paste }
 import ./cell { Cell, Pixels }
 import ./diagonals { Diagonal, joint }
 import ./glyph as glyphs { Glyph }

@@ -10,7 +10,7 @@ test "cells that are painted one at a time make the whole picture" {
   for row in 0..4 {
     for column in 0..5 {
       tile = paint_cell(cell, grid, first_column, first_row, column, row)
-      _ = bitmap.paste(edit pieced, tile, column * cell.width, row * cell.height)
+      _ = paste(edit pieced, tile, column * cell.width, row * cell.height)
     }
   }
 
