@@ -1,6 +1,8 @@
-import seamless { Bitmap, Cell, Grid, Rect, Span, change_cell, glyph_of, paint }
+import random
+import seamless { Bitmap, Cell, Glyph, Grid, Rect, Span, change_cell, glyph_of, paint }
 import sim
 import tasks
+import ./helpers { Sizes }
 
 // A rectangle's first and last column, and its first and last row.
 fn rect(left: Size, right: Size, top: Size, bottom: Size) -> Rect {
@@ -92,4 +94,86 @@ test "the last cell of a 4K screen changes" {
   var picture = paint(cell, grid)
   expect change_cell(edit picture, cell, edit grid, 383, 107, glyph_of('█'))
     == rect(3830, 3839, 2140, 2159)
+}
+
+// The plain version of the rectangle, which compares two whole pictures.
+fn plain_difference(before: Bitmap, after: Bitmap) -> Rect? {
+  var xs = List<Size>(), ys = List<Size>()
+  for i, coverage in after.pixels {
+    if coverage != before.pixels[i] {
+      xs.push(i % after.width)
+      ys.push(i / after.width)
+    }
+  }
+
+  rect(try xs.min(), try xs.max(), try ys.min(), try ys.max())
+}
+
+type Index = Int where 0 <= it < 4
+data Change { column: Index, row: Index, glyph: Glyph? }
+
+// Makes each change, and compares the outcome with painting the whole grid again.
+fn expect_same_as_painting(cell: Cell, origin: (Int, Int), changes: [Change]) {
+  var grid = Grid(4, 4)
+  var picture = paint(cell, grid, origin.0, origin.1)
+  for Change { column, row, glyph } in changes {
+    before = picture
+    changed = change_cell(edit picture, cell, edit grid, column, row, glyph, origin.0, origin.1)
+    expect grid.get(column, row) == glyph
+    expect picture == paint(cell, grid, origin.0, origin.1)
+    expect changed == plain_difference(before, picture)
+  }
+}
+
+test "changing cells matches painting the whole grid" (
+  sizes: Sizes,
+  origin: (Int, Int),
+  changes: List<Change>,
+) {
+  expect_same_as_painting(sizes.cell(), origin, changes)
+}
+
+// Generated glyphs seldom put two diagonals end to end. With the thick strokes here, the joints at
+// a cell's corners overlap.
+test "so it does among diagonals and shades" {
+  cell = each(Cell(1, 1), Cell(2, 5), Cell(7, 13), Cell(9, 5, 3), Cell(21, 3), Cell(9, 9, 7))
+  origin = each((0, 0), (-1, 2), (Int.max_value(), Int.min_value() + 1))
+  glyphs = "\u{2571}\u{2572}\u{2573}\u{2573}░┼ ".char_list().map(character => glyph_of(character))
+  var rng = random.new(cell.width)
+  changes = List.filled_by(200, _ => {
+    Change { column: rng.below(4), row: rng.below(4), glyph: glyphs[rng.below(glyphs.size)] }
+  })
+
+  expect_same_as_painting(cell, origin, changes)
+}
+
+test "a joint comes and goes with its diagonal, in the cells beside it too" {
+  cell = Cell(8, 16)
+  var grid = Grid.of_text("\u{2572} \n  ")
+  var picture = paint(cell, grid)
+  first = picture
+  expect change_cell(edit picture, cell, edit grid, 1, 1, glyph_of('\u{2572}'))
+    == rect(7, 15, 14, 31)
+  expect picture.at(7, 16) > 0 and picture.at(8, 15) > 0
+
+  expect change_cell(edit picture, cell, edit grid, 1, 1, none) == rect(7, 15, 14, 31)
+  expect picture == first
+}
+
+test "a picture of the wrong shape is all sent, even if the glyph is the same" {
+  (width, height) = each((0, 0), (15, 5), (5, 21), (21, 4), (7, 15), (15, 8))
+  cell = Cell(5, 7)
+  var grid = Grid.of_text("░▒─"), picture = Bitmap(width, height)
+  expect change_cell(edit picture, cell, edit grid, 2, 0, glyph_of('─'), 1, 0) == rect(0, 14, 0, 6)
+  expect picture == paint(cell, grid, 1, 0)
+}
+
+// No pixel of this picture is right, so it shows just which ones are painted.
+test "a change paints only its own cell, or the nine around a diagonal, in a grid of any size" {
+  size = each(5, 100)
+  (character, painted) = each(('─', rect(8, 11, 16, 23)), ('\u{2571}', rect(4, 15, 8, 31)))
+  stale = Bitmap { width: 4 * size, height: 8 * size, pixels: List.filled(32 * size * size, u8(1)) }
+  var grid = Grid.of_text(("█".repeat(size) + "\n").repeat(size)), picture = copy stale
+  expect change_cell(edit picture, Cell(4, 8), edit grid, 2, 2, glyph_of(character)) == painted
+  expect plain_difference(stale, picture) == painted
 }
