@@ -1,4 +1,4 @@
-// Times drawing every character, and painting a 4K screen that's full of them.
+// Times drawing every character, painting a 4K screen that's full of them, and changing one cell.
 import random
 import seamless { Bitmap, Cell, Glyph, Grid, Pixels }
 import extra/timing
@@ -16,6 +16,23 @@ fn full_screen(cell: Cell, glyphs: [Glyph]) -> Grid {
   }
 
   grid
+}
+
+// Times a change to one cell of a grid that's full of a glyph, and the change back.
+fn time_change(cell: Cell, columns: Size, rows: Size, character: Char) -> Text {
+  var grid = Grid.of_text(("{character}".repeat(columns) + "\n").repeat(rows))
+  var picture = seamless.paint(cell, grid)
+  pairs = timing.inputs([(seamless.glyph_of('█'), seamless.glyph_of(character))])
+  report = timing.run((edit bench) => {
+    bench.time("2 changes in {columns} by {rows} of {character}", pairs, ((there, back)) => {
+      (
+        seamless.change_cell(edit picture, cell, edit grid, 2, 2, there),
+        seamless.change_cell(edit picture, cell, edit grid, 2, 2, back),
+      )
+    })
+  })
+
+  report.text()
 }
 
 fn main() {
@@ -44,5 +61,10 @@ fn main() {
     })
 
     Console.print("Cells of {width} by {height}\n{report.text()}")
+  }
+
+  for character in ['─', '\u{2573}'] {
+    Console.print(time_change(Cell(10, 20), 5, 5, character))
+    Console.print(time_change(Cell(10, 20), 384, 108, character))
   }
 }

@@ -1,11 +1,22 @@
-// Draws every character in the widest and tallest cells, and paints an 8K screen.
-import seamless { Bitmap, Cell, Glyph, Grid, draw, glyph_of, paint }
+// Draws every character in the widest and tallest cells, and paints and changes an 8K screen.
+import seamless { Bitmap, Cell, Glyph, Grid, change_cell, draw, glyph_of, paint }
 
 fn every_glyph() -> List<Glyph> {
   List.filled_by(0x20000, code => u32(code)).filter_map(code => glyph_of(try Char.of(code)))
 }
 
 fn has_ink(bitmap: Bitmap) -> Bool { bitmap.pixels.any(coverage => coverage > 0) }
+
+// Changes each cell of a painted grid in turn, to a diagonal in half of them.
+fn change_every_cell(cell: Cell, take grid: Grid, glyphs: [Glyph]) {
+  var picture = paint(cell, grid)
+  for i in 0..grid.columns * grid.rows {
+    glyph = if i % 2 == 0 { Glyph.diagonal(:cross) } else { glyphs[i % glyphs.size] }
+    _ = change_cell(edit picture, cell, edit grid, i % grid.columns, i / grid.columns, glyph)
+  }
+
+  if picture != paint(cell, grid) { panic("the changed picture isn't that of its grid") }
+}
 
 fn main() {
   glyphs = every_glyph()
@@ -15,6 +26,8 @@ fn main() {
       should_have_ink = glyph != :braille(0)
       if has_ink(draw(cell, glyph)) != should_have_ink { panic("character {i} has the wrong ink") }
     }
+
+    change_every_cell(cell, Grid(3, 3), glyphs)
   }
 
   // No diagonal here meets another end to end, so each cell should be just its own bitmap.
@@ -38,4 +51,7 @@ fn main() {
       }
     }
   }
+
+  // This would take many minutes if a change did work for each cell of the grid.
+  change_every_cell(cell, grid, glyphs)
 }
