@@ -1,10 +1,16 @@
 // The package's rules, stated about the bitmaps that its users get. Users can't import this file.
 
-part proved/arcs, proved/braille, proved/junctions, proved/mosaics, proved/painting, proved/prompts
+part proved/arcs
+part proved/braille
+part proved/changing
+part proved/junctions
+part proved/mosaics
+part proved/painting
+part proved/prompts
 
 import ./seamless {
-  Arm, Arms, Bitmap, Block, Cell, Corner, Dots, Glyph, Grid, Line, Mosaic, Separator, Shade,
-  Triangle, draw, paint, repaint,
+  Arm, Arms, Bitmap, Block, Cell, Corner, Dots, Glyph, Grid, Line, Mosaic, Rect, Separator, Shade,
+  Triangle, change_cell, draw, paint, repaint,
 }
 import ./drawing/arcs { Rings, is_beyond, is_touched, is_within }
 import ./drawing/braille

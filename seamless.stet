@@ -92,7 +92,7 @@ pub fn repaint(edit picture: Bitmap, cell: Cell, grid: Grid, column: Int = 0, ro
 // `column` and `row` are the cell's position in the grid. `first_column` and `first_row` are the
 // position that `paint` was given. A picture of the right size is taken to be up to date. Any other
 // is painted afresh, and the rectangle is all of it.
-pub fn change_cell(
+pub inline fn change_cell(
   edit picture: Bitmap,
   cell: Cell,
   edit grid: Grid,

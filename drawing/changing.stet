@@ -2,7 +2,9 @@
 
 part of painting
 
-pub fn change_cell(
+// This and its wrapper are inline so that `changing_never_panics` can follow its limit on size
+// here.
+pub inline fn change_cell(
   edit picture: Bitmap,
   cell: Cell,
   edit grid: Grid,
@@ -13,6 +15,22 @@ pub fn change_cell(
   glyph: Glyph?,
 ) -> Rect? {
   require 0 <= column < grid.columns, 0 <= row < grid.rows
+
+  spec was_right_size = is_size_of(old picture, cell, old grid)
+  spec was_up_to_date = is_painted(old picture, cell, old grid, first_column, first_row)
+  claim is_set(grid, old grid, column, row, glyph)
+  claim if was_up_to_date or not was_right_size {
+    is_painted(picture, cell, grid, first_column, first_row)
+  }
+
+  claim if was_right_size { bounds_changes(result, old picture, picture) }
+  claim if not was_right_size {
+    result is some(area)
+      and area.x.start == 0
+      and area.x.end == picture.width
+      and area.y.start == 0
+      and area.y.end == picture.height
+  }
 
   // A diagonal's joints come and go with it, and they lie partly in the cells around it.
   reach = if is_diagonal(grid.get(column, row)) or is_diagonal(glyph) { 1 } else { 0 }
@@ -27,6 +45,17 @@ pub fn change_cell(
   }
 
   cells = Rect { x: around(column, reach, grid.columns), y: around(row, reach, grid.rows) }
+  proof a_change_stays_near(
+    cell,
+    grid,
+    old grid,
+    first_column,
+    first_row,
+    column,
+    row,
+    glyph,
+    cells,
+  )
   repaint_cells(edit picture, cell, grid, first_column, first_row, cells)
 }
 
@@ -44,11 +73,38 @@ fn repaint_cells(
   first_row: Int,
   cells: Rect,
 ) -> Rect? {
+  proved require is_size_of(picture, cell, grid),
+    cells.x.end <= grid.columns,
+    cells.y.end <= grid.rows
+  claim never panics
+  claim has_cells(picture, old picture, cell, grid, first_column, first_row, cells, 0, cells.y.end)
+  claim bounds_changes(result, old picture, picture)
+
   var changed: Rect? = none
   for row in cells.y.start..cells.y.end {
+    invariant has_cells(picture, old picture, cell, grid, first_column, first_row, cells, 0, row)
+    invariant bounds_changes(changed, old picture, picture)
+
     for column in cells.x.start..cells.x.end {
+      invariant has_cells(
+        picture,
+        old picture,
+        cell,
+        grid,
+        first_column,
+        first_row,
+        cells,
+        column,
+        row,
+      )
+      invariant bounds_changes(changed, old picture, picture)
+
+      spec before = picture
       tile = paint_cell(cell, grid, first_column, first_row, column, row)
-      changed = enclose(changed, paste(edit picture, tile, column * cell.width, row * cell.height))
+      pasted = paste(edit picture, tile, column * cell.width, row * cell.height)
+      proof cell_is_pasted(picture, before, tile, cell, grid, first_column, first_row, column, row)
+      proof changes_add_up(changed, pasted, old picture, before, picture)
+      changed = enclose(changed, pasted)
     }
   }
 
@@ -67,6 +123,9 @@ fn paint_cell(
 ) -> Bitmap {
   require column < grid.columns, row < grid.rows
 
+  claim never panics
+  claim is_tile_of(result, cell, grid, first_column, first_row, column, row)
+
   var tile = if grid.get(column, row) is some(glyph) {
     glyphs.draw(
       cell,
@@ -78,10 +137,35 @@ fn paint_cell(
     Bitmap.new(cell.width, cell.height)
   }
 
+  spec own = tile
+  prove own.width == cell.width and own.height == cell.height
+  prove every y in 0..cell.height, x in 0..cell.width {
+    own.at(x, y) == tile_pixel(
+      cell,
+      grid.get(column, row),
+      phase_of(first_column + column, first_row + row),
+      y * cell.width + x,
+    )
+  }
+
   join_corner(edit tile, cell, grid, column, row, 0, 0)
   join_corner(edit tile, cell, grid, column + 1, row, cell.width, 0)
   join_corner(edit tile, cell, grid, column, row + 1, 0, cell.height)
   join_corner(edit tile, cell, grid, column + 1, row + 1, cell.width, cell.height)
+  prove every y in 0..cell.height, x in 0..cell.width {
+    tile.at(x, y) == painted_pixel(
+      cell,
+      grid,
+      first_column,
+      first_row,
+      column * cell.width + x,
+      row * cell.height + y,
+    )
+  } by {
+    index_splits(column, x, cell.width)
+    index_splits(row, y, cell.height)
+  }
+
   tile
 }
 
@@ -95,6 +179,17 @@ fn join_corner(
   corner_x: Size,
   corner_y: Size,
 ) {
+  spec left = column * cell.width - corner_x
+  spec top = row * cell.height - corner_y
+  claim never panics
+  claim tile.width == old tile.width and tile.height == old tile.height
+  claim every y in 0..tile.height {
+    every x in 0..tile.width {
+      tile.at(x, y)
+        == max((old tile).at(x, y), joint_pixel(cell, grid, column, row, left + x, top + y))
+    }
+  }
+
   if not (1 <= column < grid.columns and 1 <= row < grid.rows) { return }
   if is_falling(grid.get(column - 1, row - 1)) and is_falling(grid.get(column, row)) {
     add_clipped_joint(edit tile, joint(cell, :falling), corner_x, corner_y)
@@ -114,9 +209,21 @@ fn is_rising(entry: Glyph?) -> Bool { entry is some(:diagonal(diagonal)) and dia
 // Adds as much of a joint as lies in the tile. `add_joint` doesn't clip, as that would slow
 // `paint`.
 fn add_clipped_joint(edit tile: Bitmap, piece: Bitmap, corner_x: Size, corner_y: Size) {
+  claim never panics
+  claim tile.width == old tile.width and tile.height == old tile.height
+  claim every y in 0..tile.height {
+    every x in 0..tile.width {
+      tile.at(x, y) == max((old tile).at(x, y), centered(piece, x - corner_x, y - corner_y))
+    }
+  }
+
   (left, top) = (corner_x - piece.width / 2, corner_y - piece.height / 2)
   for y in max(top, 0)..min(top + piece.height, tile.height) {
+    invariant has_piece(tile, old tile, piece, corner_x, corner_y, left, y)
+
     for x in max(left, 0)..min(left + piece.width, tile.width) {
+      invariant has_piece(tile, old tile, piece, corner_x, corner_y, x, y)
+
       darken(edit tile, x, y, piece.at(x - left, y - top))
     }
   }

@@ -3,9 +3,11 @@
 // Each glyph is drawn once, as a tile. The picture is then written from top to bottom, a line of
 // pixels at a time, by copying from the tiles.
 
-part changing, painting_proofs
+part changing, changing_proofs, painting_proofs
 
-import ./bitmap { Bitmap, Rect, Span, blank, darken, enclose, paste }
+import ./bitmap {
+  Bitmap, Rect, Span, blank, bounds_changes, changes_add_up, darken, enclose, is_pasted, paste,
+}
 import ./cell { Cell, Pixels }
 import ./diagonals { Diagonal, joint }
 import ./glyph as glyphs { Glyph }
