@@ -23,6 +23,7 @@ pub inline fn change_cell(
     is_painted(picture, cell, grid, first_column, first_row)
   }
 
+  claim if was_right_size { cost.steps() <= 6000 * cell.width * cell.height }
   claim if was_right_size { bounds_changes(result, old picture, picture) }
   claim if not was_right_size {
     result is some(area)
@@ -76,6 +77,8 @@ fn repaint_cells(
   proved require is_size_of(picture, cell, grid),
     cells.x.end <= grid.columns,
     cells.y.end <= grid.rows
+  proved require cells.x.end - cells.x.start <= 3, cells.y.end - cells.y.start <= 3
+  claim cost.steps() <= 5000 * cell.width * cell.height
   claim never panics
   claim has_cells(picture, old picture, cell, grid, first_column, first_row, cells, 0, cells.y.end)
   claim bounds_changes(result, old picture, picture)
@@ -123,6 +126,7 @@ fn paint_cell(
 ) -> Bitmap {
   require column < grid.columns, row < grid.rows
 
+  claim cost.steps() <= 500 * cell.width * cell.height
   claim never panics
   claim is_tile_of(result, cell, grid, first_column, first_row, column, row)
 
