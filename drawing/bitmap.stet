@@ -137,12 +137,8 @@ pub fn paste(edit bitmap: Bitmap, piece: Bitmap, left: Size, top: Size) -> Rect?
 
   var changed: Rect? = none
   for y in top..top + piece.height {
-    invariant is_pasted(bitmap, old bitmap, piece, left, top, left, y)
-    invariant bounds_changes(changed, old bitmap, bitmap)
-
     for x in left..left + piece.width {
       invariant is_pasted(bitmap, old bitmap, piece, left, top, x, y)
-      invariant bounds_changes(changed, old bitmap, bitmap)
 
       coverage = piece.at(x - left, y - top)
       if bitmap.at(x, y) != coverage {
@@ -235,6 +231,7 @@ pub proof fn changes_add_up(
       == (is_changed(before, between, x, y) or is_changed(between, after, x, y))
   }
 
+  // So whichever rectangle an edge comes from, the pixel that changed on it is still changed.
   prove every x in 0..after.width {
     if changes_column(before, between, x) or changes_column(between, after, x) {
       changes_column(before, after, x)

@@ -85,9 +85,6 @@ fn repaint_cells(
 
   var changed: Rect? = none
   for row in cells.y.start..cells.y.end {
-    invariant has_cells(picture, old picture, cell, grid, first_column, first_row, cells, 0, row)
-    invariant bounds_changes(changed, old picture, picture)
-
     for column in cells.x.start..cells.x.end {
       invariant has_cells(
         picture,
@@ -223,8 +220,6 @@ fn add_clipped_joint(edit tile: Bitmap, piece: Bitmap, corner_x: Size, corner_y:
 
   (left, top) = (corner_x - piece.width / 2, corner_y - piece.height / 2)
   for y in max(top, 0)..min(top + piece.height, tile.height) {
-    invariant has_piece(tile, old tile, piece, corner_x, corner_y, left, y)
-
     for x in max(left, 0)..min(left + piece.width, tile.width) {
       invariant has_piece(tile, old tile, piece, corner_x, corner_y, x, y)
 

@@ -108,9 +108,6 @@ proof fn cell_is_pasted(
       } else {
         before.at(x, y)
       }
-  } by {
-    prove (x / cell.width == column) == (left <= x < left + cell.width)
-    prove (y / cell.height == row) == (top <= y < top + cell.height)
   }
 }
 
@@ -140,11 +137,8 @@ proof fn a_change_stays_near(
   } by {
     spec i = x / cell.width
     spec j = y / cell.height
-    prove 0 <= i < now.columns and 0 <= j < now.rows
     if not cells.has(i, j) {
       glyph_stays(now, before, column, row, glyph, i, j)
-      prove own_pixel(cell, now, first_column, first_row, x, y)
-        == own_pixel(cell, before, first_column, first_row, x, y)
       joints_stay(cell, now, before, column, row, glyph, i, j, x, y)
       joints_stay(cell, now, before, column, row, glyph, i + 1, j, x, y)
       joints_stay(cell, now, before, column, row, glyph, i, j + 1, x, y)
