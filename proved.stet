@@ -8,7 +8,6 @@ part proved/mosaics
 part proved/painting
 part proved/prompts
 
-import cost
 import ./seamless {
   Arm, Arms, Bitmap, Block, Cell, Corner, Dots, Glyph, Grid, Line, Mosaic, Rect, Separator, Shade,
   Triangle, change_cell, draw, paint, repaint,

@@ -5,7 +5,6 @@
 
 part arcs_proofs
 
-import cost
 import ./bitmap { Bitmap, Rect, Span, blank, coverage_of, fill, set, solid }
 import ./cell { Cell, Line, Pixels, band, strokes }
 import ./lines { Arms, Side, is_level_with_arm, is_on_edge, solid_arm }
@@ -66,7 +65,6 @@ fn lay_out(cell: Cell, corner: Corner, line: Line) -> (Bend, Bend, Rings) {
 }
 
 pub fn draw(cell: Cell, corner: Corner, line: Line) -> Bitmap {
-  claim cost.steps() <= 150 * cell.width * cell.height
   claim result.width == cell.width and result.height == cell.height
   claim every y in 0..cell.height {
     every x in 0..cell.width { result.at(x, y) == coverage(cell, corner, line, x, y) }

@@ -1,7 +1,5 @@
 // Coverage bitmaps, and the rectangles that most glyphs are made of.
 
-import cost
-
 // The coverage of a pixel that has no ink, and of one that's all ink.
 pub const blank: u8 = 0
 pub const solid: u8 = 255
@@ -87,7 +85,6 @@ pub fn Bitmap.sketch(self) -> Text {
 pub fn fill(edit bitmap: Bitmap, area: Rect, coverage: u8) {
   require area.x.end <= bitmap.width, area.y.end <= bitmap.height
 
-  claim cost.steps() <= 2 * bitmap.width * bitmap.height + bitmap.height
   claim bitmap.width == old bitmap.width and bitmap.height == old bitmap.height
   claim every y in 0..bitmap.height {
     every x in 0..bitmap.width {

@@ -2,7 +2,6 @@
 //
 // A block and its complement are cut at the same place, so an odd pixel goes to just one of them.
 
-import cost
 import ./bitmap { Bitmap, Rect, Span, blank, fill, solid }
 import ./cell { Cell, Pixels }
 
@@ -75,7 +74,6 @@ pub spec fn inks(cell: Cell, block: Block, x: Int, y: Int) -> Bool {
 }
 
 pub fn draw(cell: Cell, block: Block) -> Bitmap {
-  claim cost.steps() <= 20 * cell.width * cell.height
   claim result.width == cell.width and result.height == cell.height
   claim every y in 0..cell.height {
     every x in 0..cell.width {

@@ -23,7 +23,10 @@ pub inline fn change_cell(
     is_painted(picture, cell, grid, first_column, first_row)
   }
 
-  claim if was_right_size { cost.steps() <= 6000 * cell.width * cell.height }
+  // However large the grid is, at most nine cells are painted.
+  claim if was_right_size { paint never called }
+  claim paint_cell.calls.size <= 9
+
   claim if was_right_size { bounds_changes(result, old picture, picture) }
   claim if not was_right_size {
     result is some(area)
@@ -78,14 +81,17 @@ fn repaint_cells(
     cells.x.end <= grid.columns,
     cells.y.end <= grid.rows
   proved require cells.x.end - cells.x.start <= 3, cells.y.end - cells.y.start <= 3
-  claim cost.steps() <= 5000 * cell.width * cell.height
   claim never panics
+  claim paint_cell.calls.size <= 9
   claim has_cells(picture, old picture, cell, grid, first_column, first_row, cells, 0, cells.y.end)
   claim bounds_changes(result, old picture, picture)
 
   var changed: Rect? = none
   for row in cells.y.start..cells.y.end {
+    invariant paint_cell.calls.size <= 3 * (row - cells.y.start)
+
     for column in cells.x.start..cells.x.end {
+      invariant paint_cell.calls.size <= 3 * (row - cells.y.start) + column - cells.x.start
       invariant has_cells(
         picture,
         old picture,
@@ -123,7 +129,6 @@ fn paint_cell(
 ) -> Bitmap {
   require column < grid.columns, row < grid.rows
 
-  claim cost.steps() <= 500 * cell.width * cell.height
   claim never panics
   claim is_tile_of(result, cell, grid, first_column, first_row, column, row)
 

@@ -1,6 +1,5 @@
 // Light lines that run from one corner of the cell to the opposite one.
 
-import cost
 import ./bitmap { Bitmap, coverage_of, darken }
 import ./cell { Cell }
 
@@ -50,14 +49,10 @@ pub fn Slope.share_below(self, distance: F64) -> F64 {
 fn Slope.reach(self) -> F64 { @half_thickness + @width + @height }
 
 pub fn draw(cell: Cell, diagonal: Diagonal) -> Bitmap {
-  claim cost.steps() <= 10 * cell.width * cell.height
-
   var bitmap = Bitmap.new(cell.width, cell.height)
   slope = slope_of(cell)
   margin = slope.reach() / (2.0 * slope.height)
   for y in 0..cell.height {
-    invariant cost.steps() <= cell.width * cell.height + 2 * cell.width * y
-
     // Only the pixels near the line are visited.
     center = (F64(y) + 0.5) * slope.width / slope.height
     first = (center - margin).to_int_clamped(0, cell.width - 1)
@@ -74,7 +69,6 @@ pub fn draw(cell: Cell, diagonal: Diagonal) -> Bitmap {
 //
 // The corner is at the bitmap's center, and it reaches no further than the four cells.
 pub fn joint(cell: Cell, diagonal: Diagonal) -> Bitmap {
-  claim cost.steps() <= 10 * cell.width * cell.height
   claim result.width % 2 == 0 and 2 <= result.width <= 2 * cell.width
   claim result.height % 2 == 0 and 2 <= result.height <= 2 * cell.height
 

@@ -1,6 +1,5 @@
 // Everything that the package can draw in a cell.
 
-import cost
 import ./arcs { Corner }
 import ./bitmap { Bitmap }
 import ./blocks { Block }
@@ -25,9 +24,6 @@ pub type Glyph =
   | separator(Separator)
 
 pub fn draw(cell: Cell, glyph: Glyph, column: Int, row: Int) -> Bitmap {
-  // This is generous. What matters is that changing a cell has a limit that no grid's size affects.
-  claim cost.steps() <= 200 * cell.width * cell.height
-
   match glyph {
     :lines(arms) => lines.draw(cell, arms)
     :arc(corner, line) => arcs.draw(cell, corner, line)

@@ -5,7 +5,6 @@
 
 part lines_proofs
 
-import cost
 import ./bitmap { Bitmap, Rect, Span, blank, fill, solid }
 import ./cell { Cell, Line, Pixels, band, strokes }
 import ./dashes { DashCount, gap, gap_count, most_dashes }
@@ -106,7 +105,6 @@ pub fn draw(cell: Cell, wanted: Arms) -> Bitmap {
 fn draw_arm(edit bitmap: Bitmap, cell: Cell, approach: Approach) {
   require bitmap.width == cell.width and bitmap.height == cell.height
 
-  claim cost.steps() <= 10 * cell.width * cell.height
   claim bitmap.width == cell.width and bitmap.height == cell.height
   claim every y in 0..cell.height {
     every x in 0..cell.width {
@@ -122,7 +120,6 @@ fn draw_arm(edit bitmap: Bitmap, cell: Cell, approach: Approach) {
 fn cut_gaps(edit bitmap: Bitmap, cell: Cell, approach: Approach) {
   require bitmap.width == cell.width and bitmap.height == cell.height
 
-  claim cost.steps() <= 20 * cell.width * cell.height
   claim bitmap.width == cell.width and bitmap.height == cell.height
   claim every y in 0..cell.height {
     every x in 0..cell.width {

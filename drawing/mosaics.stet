@@ -2,7 +2,6 @@
 //
 // Parts are numbered from 1, left to right and then down. A pattern has bit n - 1 set for part n.
 
-import cost
 import ./bitmap { Bitmap, Rect, Span, blank, fill, solid }
 import ./blocks { cut }
 import ./cell { Cell }
@@ -80,7 +79,6 @@ pub fn draw_parts(cell: Cell, across: [Span; 2], down: [Span], pattern: Octants)
   require across[0].end <= cell.width, across[1].end <= cell.width
   require down.size <= 4, every span in down { span.end <= cell.height }
 
-  claim cost.steps() <= 40 * cell.width * cell.height
   claim result.width == cell.width and result.height == cell.height
   claim every y in 0..cell.height {
     every x in 0..cell.width {

@@ -5,7 +5,6 @@
 
 part changing, changing_proofs, painting_proofs
 
-import cost
 import ./bitmap {
   Bitmap, Rect, Span, blank, bounds_changes, changes_add_up, darken, enclose, is_pasted, paste,
 }

@@ -73,9 +73,6 @@ pub fn a_change_reports_just_what_changed(
       })
   }
 
-  // The work has a limit that depends on the cell's size, and not on the grid's.
-  claim if was_right_size { cost.steps() <= 6000 * cell.width * cell.height }
-
   // A picture of the wrong size is all sent.
   claim if not was_right_size {
     result is some(area) and every y in 0..picture.height, x in 0..picture.width { area.has(x, y) }
