@@ -19,8 +19,16 @@ fn main() {
   Console.print("the left edge has coverage {bitmap.at(0, 2)}")
 
   // A whole screen.
-  picture = seamless.paint(cell, Grid.of_text("╭──╮\n│░░│\n╰──╯"))
+  var grid = Grid.of_text("╭──╮\n│░░│\n╰──╯")
+  var picture = seamless.paint(cell, grid)
   Console.print("{picture.width} by {picture.height} pixels")
+
+  // One change to it, at column 1 and row 1. It's none if there's nothing to send.
+  changed = seamless.change_cell(edit picture, cell, edit grid, 1, 1, seamless.glyph_of('█'))
+  if changed is some(area) {
+    (width, height) = (area.x.end - area.x.start, area.y.end - area.y.start)
+    Console.print("send {width} by {height} pixels from ({area.x.start}, {area.y.start})")
+  }
 }
 ```
 ```
@@ -31,6 +39,7 @@ fn main() {
 ..#.#..
 the left edge has coverage 255
 28 by 15 pixels
+send 7 by 5 pixels from (7, 5)
 ```
 
 | Call | What it does |
@@ -40,6 +49,7 @@ the left edge has coverage 255
 | `draw(cell, glyph, column, row)` | Returns a `Bitmap`, whose `pixels` has a byte of coverage from 0 to 255 for each pixel, row by row. |
 | `Grid(columns, rows)`, `Grid.of_text(text)` | Makes a grid of glyphs, with `get(column, row)` and `set(column, row, glyph)`. `of_text` takes plain text, so remove color codes and other escape sequences first. |
 | `paint(cell, grid, column, row)` | Returns one bitmap of the whole grid. `repaint` does the same in a bitmap that you keep. |
+| `change_cell(edit picture, cell, edit grid, column, row, glyph, first_column, first_row)` | Sets one cell of a painted grid, or empties it if `glyph` is none, and updates the picture. Returns the smallest `Rect` that holds every pixel that changed, or none if none did. Its `x` and `y` each run from `start` up to, but not including, `end`. |
 | `joint(cell, diagonal)` | Returns the piece that joins two diagonals end to end. |
 
 | Glyph | Characters |
@@ -60,13 +70,15 @@ A mosaic's parts are numbered from 1, left to right and then down. Its pattern h
 
 To paint part of a screen, pass `paint` the position of the grid's first cell. Shades then line up, but diagonals are only joined within one grid.
 
+Give `change_cell` the same position, as `first_column` and `first_row`. Its `column` and `row` still count from the grid's first cell. A picture of the wrong size, as after a zoom, is painted afresh, and the rectangle is all of it. One of the right size is taken to be up to date, so `repaint` it yourself after a `grid.set`, or a change of stroke or position. A diagonal's joints come and go with it, so the rectangle can reach into the cells around it.
+
 ## Demo
 This paints demo/sample.txt in cells of 9 by 18 pixels, as a PGM picture. Add `--text FILE` to paint your own text.
 
     stet build demo/main.stet -o tmp/demo
     tmp/demo 9 18 tmp/sample.pgm
 
-bench/main.stet times the package. With cells of 10 by 20, we measured about 0.1 µs to draw a border or a block and 0.6 ms to paint a 4K screen that's full of them, on one core.
+bench/main.stet times the package. With cells of 10 by 20, we measured about 0.1 µs to draw a border or a block and 0.6 ms to paint a 4K screen that's full of them, on one core. Changing a cell took about 0.5 µs in a small grid or a large one, and about 20 µs at worst, among crossed diagonals.
 
 ## What's proved
 These hold at every cell size and stroke. Most are stated in proved.stet and proved/.
@@ -105,8 +117,15 @@ These hold at every cell size and stroke. Most are stated in proved.stet and pro
 - A new grid is empty. `get` returns the last glyph that was `set` in that cell.
 - Each cell of what `paint` or `repaint` makes is the bitmap that `draw` returns for its glyph and position, or blank if it has none. The only other ink is a `joint`, centered on each corner where two diagonals meet end to end. The joint's shape is only tested.
 
+**Changing one cell**
+- `change_cell` puts the glyph in that cell of the grid, and leaves the other cells alone.
+- If the picture was painted from the grid with the same `Cell` and position, it ends up just as `paint` makes the changed grid. So does a picture of the wrong size, and the rectangle is then all of it.
+- In any picture of the right size, no pixel outside the rectangle changes, and each of its four edges has a pixel that did. So there's no rectangle just when nothing changed.
+- In a picture of the right size, at most nine cells are painted, however large the grid is. That no other work grows with the grid is only tested, by changing every cell of an 8K screen in turn.
+
 **Crashes**
 - For sizes and strokes of 1 to 65,535, `Cell`, `draw` and `joint` never panic, short of running out of memory. Nor do `paint` and `repaint`, for a picture of up to 2^48 pixels in area and along each side.
+- Nor does `change_cell`, for such a picture and a position in the grid. That leaves out the grid's noting a glyph that's new to it, which is only tested.
 
 ## What's only tested
 - That a junction's ink and channels make the right number of connected pieces, by a flood fill of all 256 mixes of solid arms. The same for arcs, in cells of up to about 300 pixels, which shows that their strokes are unbroken.
@@ -114,6 +133,7 @@ These hold at every cell size and stroke. Most are stated in proved.stet and pro
 - The grays of arcs, and the shapes of diagonals and their joints. Coverage is compared with areas that are worked out another way.
 - The grays of triangles, including who gets a pixel that's cut in half, and the shapes of arrows and caps. Triangles and arrows are compared with clipped polygons, and caps with arcs and sampled areas.
 - Which glyph each character has, against Unicode's names (or for octants and Powerline, lists of their own), and that the characters which should be complements are.
+- That `change_cell` refuses a position outside the grid, and paints only its own cell, or the nine around a diagonal.
 - How `Grid.of_text` lays out text, including that borders line up around any character. Nothing is proved of it, or of whether making and filling a grid can panic.
 
 A position outside a grid or a bitmap is checked at run time, and panics. So does a grid or a picture whose size overflows, and a cell size or a stroke of 0. A terminal may report 0 when it doesn't know its size in pixels, so check that with `Pixels.of`.
