@@ -142,7 +142,6 @@ pub fn paste(edit bitmap: Bitmap, piece: Bitmap, left: Size, top: Size) -> Rect?
         spec before = bitmap
         set(edit bitmap, x, y, coverage)
         pixel = Rect { x: Span { start: x, end: x + 1 }, y: Span { start: y, end: y + 1 } }
-        prove is_changed(before, bitmap, x, y)
         proof changes_add_up(changed, pixel, old bitmap, before, bitmap)
         changed = enclose(changed, pixel)
       }
@@ -223,12 +222,7 @@ pub proof fn changes_add_up(
 
   claim bounds_changes(enclose(first, second), before, after)
 
-  prove every y in 0..after.height, x in 0..after.width {
-    is_changed(before, after, x, y)
-      == (is_changed(before, between, x, y) or is_changed(between, after, x, y))
-  }
-
-  // So whichever rectangle an edge comes from, the pixel that changed on it is still changed.
+  // Whichever rectangle an edge comes from, the pixel that changed on it is still changed.
   prove every x in 0..after.width {
     if changes_column(before, between, x) or changes_column(between, after, x) {
       changes_column(before, after, x)

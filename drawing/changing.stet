@@ -91,7 +91,6 @@ fn repaint_cells(
     invariant paint_cell.calls.size <= 3 * (row - cells.y.start)
 
     for column in cells.x.start..cells.x.end {
-      invariant paint_cell.calls.size <= 3 * (row - cells.y.start) + column - cells.x.start
       invariant has_cells(
         picture,
         old picture,
