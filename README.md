@@ -83,28 +83,32 @@ bench/main.stet times the package. With cells of 10 by 20, we measured about 0.1
 ## What's proved
 These hold at every cell size and stroke. Most are stated in proved.stet and proved/.
 
+The rules on shapes are about the bitmap that `draw` returns for a glyph. That each character gets the right glyph is only tested. In a painted grid, the joint between two diagonals also puts a little ink in the two cells beside it, whatever they hold.
+
 **Borders**
 - Matching arms meet at identical pixels, side by side or one above the other, whether they're solid, dashed or part of an arc. That's for cells of at least 3 by 3. In a smaller one, each arm still has all of its pixels on its edge, but a crossing line may lie along that edge too.
 - Every arm has at least one solid pixel on its edge.
 - A junction has no holes. Without dashes, each arm is solid from its edge to the far side of the junction, apart from the channels of double arms, and there's no other ink.
 - Those channels are blank, and meet in the middle of the cell. A single arm only closes one at the end of a lone double arm (╡), or where a single line crosses a double one (╫).
-- Dashes only take ink from their own arms, and never from a junction. A straight dashed line has none, so it may have a gap in the middle. Where the gaps fall is only tested.
+- Dashes only take ink from their own arms, and never from a junction. A straight dashed line has no junction, so it may have a gap in the middle. Where the gaps fall is only tested.
 - If a cell is too small either way to separate double lines, every border and arc is drawn just as if each double arm were light. In any other cell, a double arm reaches its edge as two separate strokes. With the default stroke, that's every cell of at least 5 by 5.
 - By default, a light line is a tenth of the cell's shorter side, rounded. A heavy one is twice a light one, plus a pixel if the light one is odd. Both are thinned to fit.
 
 **Arcs,** in cells of at least 3 by 3
-- An arc has straight tails, and the largest radius that leaves all four corners a straight pixel at their edges. A pixel whose center is on a curved stroke is at least half inked, unless it's in the channel. One that's a pixel or more from the curve is blank, or at most a quarter inked beside a double arc's one-pixel strokes. The exact grays are only tested.
+- An arc has straight tails. The four arcs share the largest radius that leaves each a straight pixel at the cell's edges.
+- A pixel whose center is on a curved stroke is at least half inked, unless it's in a double arc's channel. The exact grays are only tested.
+- A pixel that's a pixel or more from the curve is blank. Beside a double arc's one-pixel strokes, it may be up to a quarter inked.
 - A double arc's channel is open: each pixel that the circle down its middle touches is blank.
 
 **Blocks and shades**
-- A block covers its share of the cell, to the nearest pixel, except that a thin bar keeps one pixel and so does its complement.
+- A block covers its share of the cell, to the nearest pixel. But a thin bar and its complement each keep at least one pixel, if the cell has two to share.
 - A block or a shade and its `complement()` fill a cell exactly once.
-- A shade's pixel depends only on its position on the screen, and no other glyph depends on where it is.
+- Shades have no seams, since each pixel depends only on its position on the screen. No other glyph depends on where it is.
 
 **Mosaics and braille**
 - A mosaic is solid in the parts that its pattern has, and blank in the others. Its columns are cut where ▌ is. Sextants' rows are cut at the nearest pixel to each third, and octants' where 🮂, ▀ and ▂ are.
 - A mosaic and its `complement()` fill a cell exactly once. A pattern with the same shape as a block character has the same pixels.
-- Braille is blank apart from its dots. Each is a solid square at the middle of its octant part, with half the side of the smallest part that has pixels, rounded up.
+- Braille is blank apart from its dots. Each is a solid square at the middle of its octant part. Its side is half the smallest width or height of any part that has pixels, rounded up.
 - In cells of at least 4 by 8, no two dots touch, even across cells.
 
 **Triangles and separators**
@@ -115,23 +119,24 @@ These hold at every cell size and stroke. Most are stated in proved.stet and pro
 
 **Grids and painting**
 - A new grid is empty. `get` returns the last glyph that was `set` in that cell.
-- Each cell of what `paint` or `repaint` makes is the bitmap that `draw` returns for its glyph and position, or blank if it has none. The only other ink is a `joint`, centered on each corner where two diagonals meet end to end. The joint's shape is only tested.
+- Each cell of what `paint` or `repaint` makes is the bitmap that `draw` returns for its glyph and position, or blank if it has none. The only other ink is a `joint`, centered on each corner where two diagonals meet end to end. The shapes of diagonals and joints are only tested, so it isn't proved that diagonals join without a gap.
 
 **Changing one cell**
 - `change_cell` puts the glyph in that cell of the grid, and leaves the other cells alone.
 - If the picture was painted from the grid with the same `Cell` and position, it ends up just as `paint` makes the changed grid. So does a picture of the wrong size, and the rectangle is then all of it.
-- In any picture of the right size, no pixel outside the rectangle changes, and each of its four edges has a pixel that did. So there's no rectangle just when nothing changed.
-- In a picture of the right size, at most nine cells are painted, however large the grid is. That no other work grows with the grid is only tested, by changing every cell of an 8K screen in turn.
+- In any picture of the right size, the rectangle is the smallest that holds every pixel that changed. If none did, there's no rectangle.
+- In a picture of the right size, at most nine cells are painted, however large the grid is. That the rest of the work doesn't grow with the grid is only measured, by bench/main.stet. A test changes every cell of an 8K screen, but doesn't check how long that takes.
 
 **Crashes**
 - For sizes and strokes of 1 to 65,535, `Cell`, `draw` and `joint` never panic, short of running out of memory. Nor do `paint` and `repaint`, for a picture of up to 2^48 pixels in area and along each side.
-- Nor does `change_cell`, for such a picture and a position in the grid. That leaves out the grid's noting a glyph that's new to it, which is only tested.
+- Nor does `change_cell`, for such a picture and a position in the grid. One step of it is only tested: adding a new glyph to the grid's table of those it has held.
 
 ## What's only tested
 - That a junction's ink and channels make the right number of connected pieces, by a flood fill of all 256 mixes of solid arms. The same for arcs, in cells of up to about 300 pixels, which shows that their strokes are unbroken.
 - The number, size and rhythm of dashes.
-- The grays of arcs, and the shapes of diagonals and their joints. Coverage is compared with areas that are worked out another way.
+- The grays of arcs, and the shapes of diagonals and their joints. Coverage is compared with areas that are worked out another way. ╳ is only checked to be the darker of ╱ and ╲ at each pixel, which can be fainter than its area where they cross.
 - The grays of triangles, including who gets a pixel that's cut in half, and the shapes of arrows and caps. Triangles and arrows are compared with clipped polygons, and caps with arcs and sampled areas.
+- That `glyph_of` never panics, by trying every character.
 - Which glyph each character has, against Unicode's names (or for octants and Powerline, lists of their own), and that the characters which should be complements are.
 - That `change_cell` refuses a position outside the grid, and paints only its own cell, or the nine around a diagonal.
 - How `Grid.of_text` lays out text, including that borders line up around any character. Nothing is proved of it, or of whether making and filling a grid can panic.
