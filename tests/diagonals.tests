@@ -1,5 +1,7 @@
-import seamless { Cell, Diagonal, draw }
-import ./helpers { Sizes, falling_line_coverage, is_rounded, large_cells, side_by_side }
+import seamless { Cell, Diagonal, Pixels, draw }
+import ./helpers {
+  Sizes, column_of, draw_character, falling_line_coverage, is_rounded, large_cells, side_by_side,
+}
 
 test "diagonals run from corner to corner" {
   expect side_by_side(Diagonal.all.map(diagonal => draw(Cell(5, 5), :diagonal(diagonal)))) == """
@@ -40,4 +42,42 @@ test "diagonals are exact mirror images" (sizes: Sizes) {
       expect falling.at(x, y) == rising.at(x, sizes.height - 1 - y)
     }
   }
+}
+
+// The column, row and coverage of each pixel where ╳ differs from the darker single line.
+fn shared_pixels(width: Pixels, height: Pixels) -> List<(Int, Int, u8)> {
+  cell = Cell(width, height)
+  (rising, falling) = (draw_character(cell, '\u{2571}'), draw_character(cell, '\u{2572}'))
+  var shared = List<(Int, Int, u8)>()
+  for i, coverage in draw_character(cell, '╳').pixels {
+    if coverage != max(rising.pixels[i], falling.pixels[i]) {
+      shared.push((i % width, i / width, coverage))
+    }
+  }
+
+  shared
+}
+
+test "both lines of ╳ add to the middle column or row of an odd cell" {
+  expect shared_pixels(9, 17)
+    == [(4, 6, 36), (4, 7, 230), (3, 8, 51), (4, 8, 255), (5, 8, 51), (4, 9, 230), (4, 10, 36)]
+  expect shared_pixels(9, 18)
+    == [(4, 6, 2), (4, 7, 156), (4, 8, 255), (4, 9, 255), (4, 10, 156), (4, 11, 2)]
+  expect shared_pixels(8, 17) == [(3, 8, 171), (4, 8, 171)]
+}
+
+test "an even cell has no such pixels" {
+  expect shared_pixels(8, 16) == []
+  expect shared_pixels(10, 20) == []
+}
+
+test "╳ with a thick stroke" {
+  cross = draw_character(Cell(9, 17, 3), '╳')
+  expect column_of(cross, 4)[4..7] == [57, 243, 255]
+  expect (cross.at(2, 8), cross.at(6, 8)) == (84, 84)
+}
+
+test "╳ fills a cell of one pixel, though neither line does" {
+  expect "╳\u{2571}\u{2572}".chars.map(c => draw_character(Cell(1, 1), c).at(0, 0))
+    == [255, 233, 233]
 }
