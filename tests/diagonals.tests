@@ -1,6 +1,7 @@
 import seamless { Cell, Diagonal, Pixels, draw }
 import ./helpers {
-  Sizes, column_of, draw_character, falling_line_coverage, is_rounded, large_cells, side_by_side,
+  Sizes, column_of, cross_coverage, draw_character, falling_line_coverage, is_rounded, large_cells,
+  side_by_side,
 }
 
 test "diagonals run from corner to corner" {
@@ -14,22 +15,33 @@ test "diagonals run from corner to corner" {
 }
 
 fn expect_exact_areas(cell: Cell) {
-  rising = draw(cell, :diagonal(:rising))
   falling = draw(cell, :diagonal(:falling))
   cross = draw(cell, :diagonal(:cross))
   for y in 0..cell.height {
     for x in 0..cell.width {
       expect is_rounded(falling.at(x, y), falling_line_coverage(cell, x, y))
-      expect cross.at(x, y) == max(rising.at(x, y), falling.at(x, y))
+      expect is_rounded(cross.at(x, y), cross_coverage(cell, x, y))
     }
   }
 }
 
-test "each pixel has the area that the line covers" (sizes: Sizes) {
+test "each pixel has the area that its lines cover, counted once" (sizes: Sizes) {
   expect_exact_areas(sizes.cell())
 }
 
 test "so it does in large, flat and narrow cells" { expect_exact_areas(each(large_cells())) }
+
+test "so it does in large cells whose lines cross in the middle of a pixel" {
+  expect_exact_areas(each(Cell(151, 171), Cell(121, 121, 99), Cell(2001, 3), Cell(11, 701, 9)))
+}
+
+test "so it does in every small cell, with every stroke" {
+  for width in 1..=12 {
+    for height in 1..=12 {
+      for stroke in 1..=min(width, height) { expect_exact_areas(Cell(width, height, stroke)) }
+    }
+  }
+}
 
 // So a rising and a falling line meet at the same pixels, side by side or one above the other.
 test "diagonals are exact mirror images" (sizes: Sizes) {

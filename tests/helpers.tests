@@ -125,15 +125,35 @@ pub fn count_regions(bitmap: Bitmap, belongs: fn(u8) -> Bool) -> Int {
 // corner. It clips the pixel's square to each side of the line, and measures the polygon that's
 // left.
 pub fn falling_line_coverage(cell: Cell, x: Int, y: Int) -> F64 {
+  255.0 * area_of(clip_to_falling_line(cell, square_of(x, y)))
+}
+
+// The coverage of a pixel by at least one of a cross's lines: what each covers, less what both do.
+pub fn cross_coverage(cell: Cell, x: Int, y: Int) -> F64 {
+  square = square_of(x, y)
+  falling = clip_to_falling_line(cell, square)
+  rising = clip_to_rising_line(cell, square)
+  both = clip_to_rising_line(cell, falling)
+  255.0 * (area_of(falling) + area_of(rising) - area_of(both))
+}
+
+fn clip_to_falling_line(cell: Cell, take polygon: List<(F64, F64)>) -> List<(F64, F64)> {
   (width, height) = (F64(cell.width), F64(cell.height))
   length = (width * width + height * height).sqrt()
-  var polygon = square_of(x, y)
   for sign in [1.0, -1.0] {
     polygon =
       clip(polygon, (u, v) => F64(cell.light) / 2.0 - sign * (height * u - width * v) / length)
   }
 
-  255.0 * area_of(polygon)
+  polygon
+}
+
+fn clip_to_rising_line(cell: Cell, polygon: [(F64, F64)]) -> List<(F64, F64)> {
+  mirrored(cell, clip_to_falling_line(cell, mirrored(cell, polygon)))
+}
+
+fn mirrored(cell: Cell, polygon: [(F64, F64)]) -> List<(F64, F64)> {
+  polygon.map(((u, v)) => (F64(cell.width) - u, v))
 }
 
 // A pixel's corners.

@@ -1,7 +1,7 @@
 import random
 import seamless { Bitmap, Cell, Diagonal, Glyph, Grid, Shade, draw, joint, paint, repaint }
 import ./helpers {
-  Sizes, count_regions, every_glyph, falling_line_coverage, is_rounded, large_cells,
+  Sizes, count_regions, cross_coverage, every_glyph, falling_line_coverage, is_rounded, large_cells,
 }
 
 type Count = Int where 0 <= it <= 5
@@ -169,6 +169,16 @@ test "diagonals end to end make one line, as thick at the corners as anywhere" (
 }
 
 test "so they do in large, flat and narrow cells" { expect_one_line(each(large_cells())) }
+
+test "a lattice of ╳ has the area that its lines cover, at every crossing" (sizes: Sizes) {
+  cell = sizes.cell()
+  picture = paint(cell, Grid.of_text("╳╳\n╳╳"))
+  for y in 0..picture.height {
+    for x in 0..picture.width {
+      expect is_rounded(picture.at(x, y), cross_coverage(cell, x % cell.width, y % cell.height))
+    }
+  }
+}
 
 test "joints go only where both diagonals are" (sizes: Sizes) {
   kinds = [Glyph.diagonal(:rising), :diagonal(:falling), :diagonal(:cross), :shade(:light)]
