@@ -16,6 +16,7 @@ None.
 10. **A solid arrow or cap meets its segment with no seam,** at every cell size. Its whole column on that side is solid.
 11. **When I change one cell, sending the rectangle is enough.** No pixel outside it changes.
 12. **Changing one cell is no more work in a large grid than in a small one,** if the picture is the right size.
+13. **Each pixel of ╳ shows the area that its two lines cover, counted once,** to the nearest gray, at every cell size and stroke.
 
 ## Other rules
 

@@ -134,7 +134,7 @@ The rules on shapes are about the bitmap that `draw` returns for a glyph. That e
 ## What's only tested
 - That a junction's ink and channels make the right number of connected pieces, by a flood fill of all 256 mixes of solid arms. The same for arcs, in cells of up to about 300 pixels, which shows that their strokes are unbroken.
 - The number, size and rhythm of dashes.
-- The grays of arcs, and the shapes of diagonals and their joints. Coverage is compared with areas that are worked out another way. ╳ is only checked to be the darker of ╱ and ╲ at each pixel, which can be fainter than its area where they cross.
+- The grays of arcs, and the shapes of diagonals and their joints. Coverage is compared with areas that are worked out another way. For ╳ that's the area that at least one of its lines covers, by itself and in a lattice.
 - The grays of triangles, including who gets a pixel that's cut in half, and the shapes of arrows and caps. Triangles and arrows are compared with clipped polygons, and caps with arcs and sampled areas.
 - That `glyph_of` never panics, by trying every character.
 - Which glyph each character has, against Unicode's names (or for octants and Powerline, lists of their own), and that the characters which should be complements are.

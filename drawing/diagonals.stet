@@ -48,19 +48,51 @@ pub fn Slope.share_below(self, distance: F64) -> F64 {
 // The line misses every pixel whose center is this far from it.
 fn Slope.reach(self) -> F64 { @half_thickness + @width + @height }
 
+// The first and last of a cell's columns that the line may touch in a row.
+fn Slope.columns_near(self, cell: Cell, y: Int) -> (Int, Int) {
+  margin = @reach() / (2.0 * @height)
+  center = (F64(y) + 0.5) * @width / @height
+  first = (center - margin).to_int_clamped(0, cell.width - 1)
+  last = (center + margin).to_int_clamped(0, cell.width - 1)
+  (first, last)
+}
+
 pub fn draw(cell: Cell, diagonal: Diagonal) -> Bitmap {
+  if diagonal is :cross { return draw_cross(cell) }
   var bitmap = Bitmap.new(cell.width, cell.height)
   slope = slope_of(cell)
-  margin = slope.reach() / (2.0 * slope.height)
   for y in 0..cell.height {
-    // Only the pixels near the line are visited.
-    center = (F64(y) + 0.5) * slope.width / slope.height
-    first = (center - margin).to_int_clamped(0, cell.width - 1)
-    last = (center + margin).to_int_clamped(0, cell.width - 1)
+    (first, last) = slope.columns_near(cell, y)
     for x in first..=last { add_pixel(edit bitmap, diagonal, x, y, slope.coverage(x, y)) }
   }
 
   bitmap
+}
+
+// In the cell's upper left quarter, the falling line covers all that the rising one does. So that
+// quarter of a cross is just the falling line, and the other three are its mirror images.
+fn draw_cross(cell: Cell) -> Bitmap {
+  var bitmap = Bitmap.new(cell.width, cell.height)
+  slope = slope_of(cell)
+  for y in 0..=(cell.height - 1) / 2 {
+    (first, last) = slope.columns_near(cell, y)
+    for x in first..=min(last, (cell.width - 1) / 2) {
+      coverage = slope.coverage_in_quarter(cell, x, y)
+      add_pixel(edit bitmap, :cross, x, y, coverage)
+      add_pixel(edit bitmap, :cross, x, cell.height - 1 - y, coverage)
+    }
+  }
+
+  bitmap
+}
+
+// The share that the line covers of a pixel's part in the cell's upper left quarter. In the middle
+// column or row of an odd cell, the cell is stretched until that part is a whole pixel. On the
+// scale of `depth`, doubling one of the cell's lengths is the same as halving the other.
+fn Slope.coverage_in_quarter(self, cell: Cell, x: Int, y: Int) -> u8 {
+  (column, height) = if 2 * x + 1 == cell.width { (2 * x, @height / 2.0) } else { (x, @height) }
+  (row, width) = if 2 * y + 1 == cell.height { (2 * y, @width / 2.0) } else { (y, @width) }
+  Slope { ..self, width, height }.coverage(column, row)
 }
 
 // The piece of line around a corner where two diagonals meet end to end. Cut off at their cells'

@@ -8,7 +8,7 @@ test "diagonals run from corner to corner" {
   expect side_by_side(Diagonal.all.map(diagonal => draw(Cell(5, 5), :diagonal(diagonal)))) == """
     ...++ ++... ++.++
     ..+++ +++.. +++++
-    .+++. .+++. .+++.
+    .+++. .+++. .+#+.
     +++.. ..+++ +++++
     ++... ...++ ++.++
     """
