@@ -125,7 +125,7 @@ The rules on shapes are about the bitmap that `draw` returns for a glyph. That e
 - `change_cell` puts the glyph in that cell of the grid, and leaves the other cells alone.
 - If the picture was painted from the grid with the same `Cell` and position, it ends up just as `paint` makes the changed grid. So does a picture of the wrong size, and the rectangle is then all of it.
 - In any picture of the right size, the rectangle is the smallest that holds every pixel that changed. If none did, there's no rectangle.
-- In a picture of the right size, at most nine cells are painted, however large the grid is. That the rest of the work doesn't grow with the grid is only measured, by bench/main.stet. A test changes every cell of an 8K screen, but doesn't check how long that takes.
+- In a picture of the right size, at most nine cells are painted, however large the grid is. That the rest of the work doesn't grow with the grid is only tested.
 
 **Crashes**
 - For sizes and strokes of 1 to 65,535, `Cell`, `draw` and `joint` never panic, short of running out of memory. Nor do `paint` and `repaint`, for a picture of up to 2^48 pixels in area and along each side.
@@ -139,6 +139,7 @@ The rules on shapes are about the bitmap that `draw` returns for a glyph. That e
 - That `glyph_of` never panics, by trying every character.
 - Which glyph each character has, against Unicode's names (or for octants and Powerline, lists of their own), and that the characters which should be complements are.
 - That `change_cell` refuses a position outside the grid, and paints only its own cell, or the nine around a diagonal.
+- That a change is no more work in a large grid than in a small one. tests/work.tests counts the steps that each change takes, in grids from 5 by 5 to a 4K screen's, so the machine's speed and load don't affect it.
 - How `Grid.of_text` lays out text, including that borders line up around any character. Nothing is proved of it, or of whether making and filling a grid can panic.
 
 A position outside a grid or a bitmap is checked at run time, and panics. So does a grid or a picture whose size overflows, and a cell size or a stroke of 0. A terminal may report 0 when it doesn't know its size in pixels, so check that with `Pixels.of`.

@@ -52,6 +52,5 @@ fn main() {
     }
   }
 
-  // This would take many minutes if a change did work for each cell of the grid.
   change_every_cell(cell, grid, glyphs)
 }
