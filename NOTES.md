@@ -56,9 +56,9 @@ None.
 - `Grid.of_text` doesn't understand escape sequences. A color code takes up cells, and pushes what's after it to the right. A backspace or a lone carriage return does nothing.
 
 ### Changing one cell
-- The picture ends up just as painting the changed grid would make it. So a diagonal's joints come and go with it, and the rectangle can reach into the eight cells around it.
+- A picture that matched the grid ends up just as painting the changed grid would make it. So a diagonal's joints come and go with it, and the rectangle can reach into the eight cells around it.
 - The rectangle is the smallest that holds every pixel whose coverage changed. If none did there's no rectangle, but the grid still takes the glyph.
 - A picture of the wrong width or height is painted afresh, and the rectangle is all of it.
-- A picture of the right size is taken to be up to date. If it isn't, only the cell is put right, and the eight around it if the old or the new glyph is a diagonal. The rectangle still holds just the pixels that changed.
+- A picture of the right size is taken to match the grid, cell size, stroke and position, just as they are before the change. If it doesn't, only the cell is put right, and the eight around it if the old or the new glyph is a diagonal. The rectangle still holds just the pixels that changed.
 - A grid keeps a table of every glyph that it has held. After thousands of different glyphs, a rare change pauses while that table grows.
 - A position outside the grid panics, as in `Grid.set`, before anything has changed.

@@ -8,7 +8,7 @@ Add it to a project with `stet add PATH/TO/THIS/FOLDER local/seamless`.
 import local/seamless { Arms, Cell, Grid }
 
 fn main() {
-  cell = Cell(7, 5)  // The width and height in pixels. Make a new one when the zoom changes.
+  cell = Cell(7, 5)  // The width and height in pixels. After a zoom, make a new one and repaint.
 
   // One character. It's none if the font should draw it.
   if seamless.glyph_of('╔') is some(glyph) { Console.print(seamless.draw(cell, glyph).sketch()) }
@@ -70,7 +70,28 @@ A mosaic's parts are numbered from 1, left to right and then down. Its pattern h
 
 To paint part of a screen, pass `paint` the position of the grid's first cell. Shades then line up, but diagonals are only joined within one grid.
 
-Give `change_cell` the same position, as `first_column` and `first_row`. Its `column` and `row` still count from the grid's first cell. A picture of the wrong size, as after a zoom, is painted afresh, and the rectangle is all of it. One of the right size is taken to be up to date, so `repaint` it yourself after a `grid.set`, or a change of stroke or position. A diagonal's joints come and go with it, so the rectangle can reach into the cells around it.
+## Changing one cell
+Give `change_cell` the position that `paint` had, as `first_column` and `first_row`. Its `column` and `row` still count from the grid's first cell. A diagonal's joints come and go with it, so the rectangle can reach into the cells around it. A picture of the wrong size is painted afresh, and the rectangle is all of it.
+
+A picture doesn't say what it was painted from. **One of the right size is taken to match this grid, cell size, stroke and position, just as they are before the change.** If it doesn't, wrong pixels can stay in it. So:
+- **`repaint` after every zoom.** The picture's size may not change: 800 by 480 pixels holds 80 by 24 cells of 10 by 20, or 100 by 30 of 8 by 16. Repaint after a `grid.set`, or a change of stroke or position, too.
+- **Keep a separate grid for each picture.** Once a grid has changed, any other picture of it no longer matches.
+
+To double buffer, make each change to both pairs, and swap each grid along with its picture:
+
+```
+var front_grid = Grid.of_text("╭──╮\n╰──╯")
+var back_grid = copy front_grid
+var front = seamless.paint(cell, front_grid), back = seamless.paint(cell, back_grid)
+
+glyph = seamless.glyph_of('┬')
+_ = seamless.change_cell(edit back, cell, edit back_grid, 1, 0, glyph)
+swap(edit front, edit back)
+swap(edit front_grid, edit back_grid)
+
+// Show `front`. Then bring the other pair up to date, before its next change.
+_ = seamless.change_cell(edit back, cell, edit back_grid, 1, 0, glyph)
+```
 
 ## Demo
 This paints demo/sample.txt in cells of 9 by 18 pixels, as a PGM picture. Add `--text FILE` to paint your own text.
@@ -123,7 +144,7 @@ The rules on shapes are about the bitmap that `draw` returns for a glyph. That e
 
 **Changing one cell**
 - `change_cell` puts the glyph in that cell of the grid, and leaves the other cells alone.
-- If the picture was painted from the grid with the same `Cell` and position, it ends up just as `paint` makes the changed grid. So does a picture of the wrong size, and the rectangle is then all of it.
+- If the picture matches the grid just before the change, with the same `Cell` and position, it ends up just as `paint` makes the changed grid. So does a picture of the wrong size, and the rectangle is then all of it.
 - In any picture of the right size, the rectangle is the smallest that holds every pixel that changed. If none did, there's no rectangle.
 - In a picture of the right size, at most nine cells are painted, however large the grid is. That the rest of the work doesn't grow with the grid is only tested.
 

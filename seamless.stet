@@ -90,8 +90,15 @@ pub fn repaint(edit picture: Bitmap, cell: Cell, grid: Grid, column: Int = 0, ro
 // did.
 //
 // `column` and `row` are the cell's position in the grid. `first_column` and `first_row` are the
-// position that `paint` was given. A picture of the right size is taken to be up to date. Any other
-// is painted afresh, and the rectangle is all of it.
+// position that `paint` was given.
+//
+// A picture doesn't say what it was painted from. One of the right size is taken to match this
+// grid, cell size, stroke and position, just as they are before the change, and wrong pixels can
+// stay if it doesn't. So `repaint` after every zoom, even one that keeps the picture's size, and
+// keep a separate grid for each picture. To double buffer, copy the grid, paint a picture from each
+// copy, and make every change to both pairs.
+//
+// A picture of the wrong size is painted afresh, and the rectangle is all of it.
 pub inline fn change_cell(
   edit picture: Bitmap,
   cell: Cell,

@@ -1,5 +1,5 @@
 import random
-import seamless { Bitmap, Cell, Glyph, Grid, Rect, Span, change_cell, glyph_of, paint }
+import seamless { Bitmap, Cell, Glyph, Grid, Rect, Span, change_cell, glyph_of, paint, repaint }
 import sim
 import tasks
 import ./helpers { Sizes }
@@ -68,13 +68,37 @@ test "a cell of one pixel changes" {
   expect picture.pixels == [0, 255]
 }
 
-test "after a zoom, the picture is painted afresh" {
+test "after a zoom that changes its size, the picture is painted afresh" {
   var grid = Grid.of_text("───")
   var picture = paint(Cell(8, 16), grid)
   expect change_cell(edit picture, Cell(10, 20), edit grid, 1, 0, glyph_of('┼'))
     == rect(0, 29, 0, 19)
   expect (picture.width, picture.height) == (30, 20)
   expect picture == paint(Cell(10, 20), Grid.of_text("─┼─"))
+}
+
+test "after a zoom that keeps its size, only the cell is painted, so the caller repaints" {
+  cell = Cell(8, 16)
+  var picture = paint(Cell(10, 20), Grid.of_text(("─".repeat(80) + "\n").repeat(24)))
+  var grid = Grid.of_text(("─".repeat(100) + "\n").repeat(30))
+  stale = picture
+  expect change_cell(edit picture, cell, edit grid, 1, 1, glyph_of('█')) == rect(8, 15, 16, 31)
+  expect plain_difference(stale, picture) == rect(8, 15, 16, 31)
+
+  repaint(edit picture, cell, grid)
+  expect change_cell(edit picture, cell, edit grid, 1, 1, glyph_of('─')) == rect(8, 15, 16, 31)
+  expect plain_difference(paint(cell, grid), picture) is none
+}
+
+test "two pictures that each have their own grid both lose a joint" {
+  cell = Cell(10, 20)
+  var first_grid = Grid.of_text("\u{2572} \n \u{2572}")
+  var second_grid = copy first_grid
+  var first = paint(cell, first_grid), second = paint(cell, second_grid)
+  expect change_cell(edit first, cell, edit first_grid, 1, 1, none) == rect(9, 19, 18, 39)
+  expect change_cell(edit second, cell, edit second_grid, 1, 1, none) == rect(9, 19, 18, 39)
+  expect first == second
+  expect (second.at(10, 19), second.at(9, 20)) == (0, 0)
 }
 
 test "a position outside the grid is refused, whatever the picture's size" {
