@@ -53,6 +53,7 @@ None.
 - Diagonals, triangles and arrows are antialiased by area, and arcs and caps by a pixel's distance from the curve. Nothing else has grays.
 - Diagonals are only joined within one grid. So a terminal that paints a row at a time has lines that narrow at each row's edge, unless it adds each `joint` itself.
 - `Grid.of_text` gives wide characters two cells and accents none, and has a tab stop every 8 columns. A character that has a glyph always gets one cell to itself, whatever is beside it.
+- In `Grid.of_text`, an emoji of several code points takes two cells, whatever their own widths add up to. A narrow symbol needs U+FE0F to count as an emoji, so U+26A0 alone takes one cell, and so does a keycap without it.
 - `Grid.of_text` doesn't understand escape sequences. A color code takes up cells, and pushes what's after it to the right. A backspace or a lone carriage return does nothing.
 
 ### Changing one cell

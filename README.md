@@ -70,6 +70,8 @@ A mosaic's parts are numbered from 1, left to right and then down. Its pattern h
 
 To paint part of a screen, pass `paint` the position of the grid's first cell. Shades then line up, but diagonals are only joined within one grid.
 
+`Grid.of_text` gives an emoji of several code points two cells, such as a flag, a family, or U+26A0 U+FE0F. Terminals differ here, so a table that was padded by adding up each code point's width can have a border out of line. **A terminal that measures text another way should `set` the grid's cells by its own columns.**
+
 ## Changing one cell
 Give `change_cell` the position that `paint` had, as `first_column` and `first_row`. Its `column` and `row` still count from the grid's first cell. A diagonal's joints come and go with it, so the rectangle can reach into the cells around it. A picture of the wrong size is painted afresh, and the rectangle is all of it.
 
@@ -161,6 +163,6 @@ The rules on shapes are about the bitmap that `draw` returns for a glyph. That e
 - Which glyph each character has, against Unicode's names (or for octants and Powerline, lists of their own), and that the characters which should be complements are.
 - That `change_cell` refuses a position outside the grid, and paints only its own cell, or the nine around a diagonal.
 - That a change is no more work in a large grid than in a small one. tests/work.tests counts the steps that each change takes, in grids from 5 by 5 to a 4K screen's, so the machine's speed and load don't affect it.
-- How `Grid.of_text` lays out text, including that borders line up around any character. Nothing is proved of it, or of whether making and filling a grid can panic.
+- How `Grid.of_text` lays out text, including that borders line up around any character, and that an emoji of several code points takes two cells. Nothing is proved of it, or of whether making and filling a grid can panic.
 
 A position outside a grid or a bitmap is checked at run time, and panics. So does a grid or a picture whose size overflows, and a cell size or a stroke of 0. A terminal may report 0 when it doesn't know its size in pixels, so check that with `Pixels.of`.

@@ -39,6 +39,9 @@ pub fn Grid.new(columns: Size, rows: Size) -> Grid {
 
 // Lays out lines of text as a terminal would, in a grid that's as wide as the longest. Characters
 // that a font should draw leave their cells empty. It doesn't interpret escape sequences.
+//
+// An emoji of several code points takes two cells. A terminal that measures text another way should
+// `set` the cells by its own columns.
 pub fn Grid.of_text(text: Str) -> Grid {
   lines = text.lines()
   var columns: Size = 0

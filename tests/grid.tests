@@ -28,6 +28,49 @@ test cells_of {
   "│\t│\t"               => ["│.......│......."]
 }
 
+test "an emoji of several code points takes two cells" {
+  emoji = each(
+    "\u{26a0}\u{fe0f}",  // A warning sign, shown as an emoji.
+    "\u{1f44d}\u{1f3fd}",  // A thumb with a skin tone.
+    "\u{1f1eb}\u{1f1f7}",  // France's flag.
+    "\u{1f468}\u{200d}\u{1f469}\u{200d}\u{1f467}",  // A family.
+    "1\u{fe0f}\u{20e3}",  // A keycap.
+    "\u{1f3f4}\u{e0067}\u{e0062}\u{e0077}\u{e006c}\u{e0073}\u{e007f}",  // Wales's flag.
+  )
+
+  expect cells_of("│{emoji}│") == ["│..│"]
+  expect cells_of("│{emoji}{emoji}a│") == ["│.....│"]
+}
+
+test "a narrow symbol that isn't marked as an emoji takes one" {
+  expect cells_of(each("│\u{26a0}│", "│\u{26a0}\u{fe0e}│", "│1\u{20e3}│")) == ["│.│"]
+}
+
+fn characters_with(property: Str) -> List<Char> {
+  ranges = unicode.property_ranges(property) else panic("{property} isn't a property")
+  var characters = List<Char>()
+  for i in 0..ranges.size by 2 {
+    for code in ranges[i]..=ranges[i + 1] {
+      characters.push(Char.of(u32(code)) else panic("{code} isn't a character"))
+    }
+  }
+
+  characters
+}
+
+test "every emoji takes two cells with U+FE0F, a skin tone or another joined to it" {
+  (property, rest) = each(
+    ("Extended_Pictographic", "\u{200d}\u{2640}\u{fe0f}"),
+    ("Emoji_Modifier_Base", "\u{1f3fd}"),
+    ("Emoji", "\u{fe0f}"),
+  )
+
+  // A flag's letters are only ever used in pairs.
+  for first in characters_with(property).filter(c => c is not '\u{1f1e6}'..='\u{1f1ff}') {
+    expect (first, cells_of("│{first}{rest}│")) == (first, ["│..│"])
+  }
+}
+
 // Unicode joins each of these to the character after it: Arabic's end of a verse, and Malayalam's
 // dot reph.
 test "a border isn't swallowed by the character before it" {
