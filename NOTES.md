@@ -24,6 +24,7 @@ None.
 - By default, a light line is a tenth of the cell's shorter side, rounded, and at least a pixel. So line spacing doesn't change it, while cells are taller than they're wide.
 - A heavy line is twice as thick as a light one, plus a pixel if that's needed to share its center. No line is thicker than the shorter side less two pixels, so in a tiny cell heavy can look like light.
 - A double line is two light strokes with a light stroke's gap. It needs a blank pixel on each side too. The single style that it falls back to is light.
+- A stroke that's too thick for double lines makes them all light, even in a cell that has room for them with the default stroke.
 - In a cell that's 1 or 2 pixels wide or high, an arm still reaches its edge at the same pixels. A crossing line lies along an edge there, so an edge can have other ink too.
 - A line that can't be centered is half a pixel above or left of the center.
 - A single arm stops at the outside of a double line that it runs into (╢), unless another single arm carries it on (╫). It stops outside a double corner too. It closes the end of a lone double arm (╡).
@@ -61,5 +62,6 @@ None.
 - The rectangle is the smallest that holds every pixel whose coverage changed. If none did there's no rectangle, but the grid still takes the glyph.
 - A picture of the wrong width or height is painted afresh, and the rectangle is all of it.
 - A picture of the right size is taken to match the grid, cell size, stroke and position, just as they are before the change. If it doesn't, only the cell is put right, and the eight around it if the old or the new glyph is a diagonal. The rectangle still holds just the pixels that changed.
+- The grid's position on the screen is optional, as in `paint`. Leaving out one that `paint` was given can put a seam in a shade.
 - A grid keeps a table of every glyph that it has held. After thousands of different glyphs, a rare change pauses while that table grows.
 - A position outside the grid panics, as in `Grid.set`, before anything has changed.

@@ -1,5 +1,7 @@
 # Reviews
 
+The owner has settled all eight points below, and NOTES.md has today's rules. ╳ is now drawn by its area, and a test limits a change's work. The rest stay as built.
+
 ## 2027-01-09, at 6c682a5: no bug found
 
 ### What I tried
