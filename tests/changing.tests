@@ -60,6 +60,27 @@ test "a glyph that looks the same gives no rectangle, but the grid takes it" {
   expect grid.get(1, 0) == glyph_of(character)
 }
 
+test "a shade that's changed keeps to its neighbors' pattern" {
+  cell = Cell(9, 17)
+  var grid = Grid.of_text("▒▒▒\n▒▒▒")
+  var picture = paint(cell, grid)
+  expect change_cell(edit picture, cell, edit grid, 1, 0, glyph_of('▒')) is none
+  expect change_cell(edit picture, cell, edit grid, 1, 0, glyph_of('░')) == rect(9, 17, 1, 15)
+  expect (picture.at(10, 0), picture.at(9, 1)) == (255, 0)
+}
+
+test "leaving out the position that paint was given puts a seam in a shade" {
+  cell = Cell(9, 17)
+  var grid = Grid.of_text("▒▒▒")
+  var picture = paint(cell, grid, column: 0, row: 1)
+  shade = glyph_of('▒')
+  expect picture.at(9, 0) == 255
+  expect change_cell(edit picture, cell, edit grid, 1, 0, shade, first_column: 0, first_row: 1)
+    is none
+  expect change_cell(edit picture, cell, edit grid, 1, 0, shade) == rect(9, 17, 0, 16)
+  expect picture.at(9, 0) == 0
+}
+
 test "a cell of one pixel changes" {
   cell = Cell(1, 1)
   var grid = Grid(2, 1)
@@ -199,5 +220,17 @@ test "a change paints only its own cell, or the nine around a diagonal, in a gri
   stale = Bitmap { width: 4 * size, height: 8 * size, pixels: List.filled(32 * size * size, u8(1)) }
   var grid = Grid.of_text(("█".repeat(size) + "\n").repeat(size)), picture = copy stale
   expect change_cell(edit picture, Cell(4, 8), edit grid, 2, 2, glyph_of(character)) == painted
+  expect plain_difference(stale, picture) == painted
+}
+
+test "emptying a diagonal paints the cells around it, as far as the grid goes" {
+  (column, row, painted) =
+    each((2, 2, rect(4, 15, 8, 31)), (0, 0, rect(0, 7, 0, 15)), (4, 2, rect(12, 19, 8, 31)))
+
+  stale = Bitmap { width: 20, height: 40, pixels: List.filled(800, u8(1)) }
+  var grid = Grid(5, 5), picture = copy stale
+  grid.set(column, row, glyph_of('\u{2571}'))
+  expect change_cell(edit picture, Cell(4, 8), edit grid, column, row, none) == painted
+  expect is_all(picture, painted, 0)
   expect plain_difference(stale, picture) == painted
 }

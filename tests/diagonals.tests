@@ -1,4 +1,4 @@
-import seamless { Cell, Diagonal, Pixels, draw }
+import seamless { Cell, Diagonal, Pixels, draw, joint }
 import ./helpers {
   Sizes, column_of, cross_coverage, draw_character, falling_line_coverage, is_rounded, large_cells,
   side_by_side,
@@ -92,4 +92,16 @@ test "╳ with a thick stroke" {
 test "╳ fills a cell of one pixel, though neither line does" {
   expect "╳\u{2571}\u{2572}".chars.map(c => draw_character(Cell(1, 1), c).at(0, 0))
     == [255, 233, 233]
+}
+
+test "joints at 8 by 16" {
+  (diagonal, pixels) = each(
+    (Diagonal.falling, [u8(205), 1, 205, 79, 79, 205, 1, 205]),
+    (Diagonal.rising, [u8(1), 205, 79, 205, 205, 79, 205, 1]),
+    (Diagonal.cross, [u8(205); 8]),
+  )
+
+  piece = joint(Cell(8, 16), diagonal)
+  expect (piece.width, piece.height) == (2, 4)
+  expect piece.pixels == pixels
 }

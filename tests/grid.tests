@@ -28,6 +28,12 @@ test cells_of {
   "│\t│\t"               => ["│.......│......."]
 }
 
+test "a color code takes up cells" { expect cells_of("│\u{1b}[31m│") == ["│....│"] }
+
+test "a backspace or a lone carriage return does nothing" {
+  expect cells_of(each("│ab\u{8}│", "│ab\r│")) == ["│..│"]
+}
+
 test "an emoji of several code points takes two cells" {
   emoji = each(
     "\u{26a0}\u{fe0f}",  // A warning sign, shown as an emoji.

@@ -128,6 +128,19 @@ test "rows that are painted separately fit together" (sizes: Sizes) {
     == paint(cell, line).pixels + paint(cell, line, row: 1).pixels
 }
 
+test "diagonals in rows that are painted separately have no joint" {
+  cell = Cell(8, 16)
+  var whole = paint(cell, Grid.of_text("\u{2572} \n \u{2572}"))
+  for (x, y, coverage) in [(8, 15, 79), (7, 16, 79), (8, 14, 1), (7, 17, 1)] {
+    expect whole.at(x, y) == coverage
+    whole.pixels[y * whole.width + x] = 0
+  }
+
+  upper = paint(cell, Grid.of_text("\u{2572} "))
+  lower = paint(cell, Grid.of_text(" \u{2572}"), row: 1)
+  expect upper.pixels + lower.pixels == whole.pixels
+}
+
 test "no background leaks through a table's borders" {
   // The second number is how many regions there are if double lines keep their channels.
   (text, rooms, with_channels) = each(
