@@ -17,6 +17,7 @@ import ./drawing/braille
 import ./drawing/lines { Side }
 import ./drawing/mosaics { has_bit }
 import ./drawing/painting { joint_pixel }
+import ./drawing/scene { Origin, Scene }
 import ./drawing/separators
 import ./drawing/shades { pattern }
 

@@ -17,6 +17,7 @@ import ./drawing/grid as grids
 import ./drawing/lines
 import ./drawing/mosaics
 import ./drawing/painting
+import ./drawing/scene { Origin, Scene }
 import ./drawing/separators
 import ./drawing/shades
 import ./drawing/triangles
@@ -82,7 +83,7 @@ pub fn paint(cell: Cell, grid: Grid, column: Int = 0, row: Int = 0) -> Bitmap {
 
 // Like `paint`, but replaces a picture, and reuses its memory if it's the right size.
 pub fn repaint(edit picture: Bitmap, cell: Cell, grid: Grid, column: Int = 0, row: Int = 0) {
-  painting.paint(edit picture, cell, grid, column, row)
+  painting.paint(edit picture, Scene { cell, grid, origin: Origin { column, row } })
 }
 
 // Puts a glyph in one cell of a grid, or empties it, and updates the picture that was painted from
@@ -111,5 +112,6 @@ pub inline fn change_cell(
 ) -> Rect? {
   require 0 <= column < grid.columns, 0 <= row < grid.rows
 
-  painting.change_cell(edit picture, cell, edit grid, first_column, first_row, column, row, glyph)
+  origin = Origin { column: first_column, row: first_row }
+  painting.change_cell(edit picture, cell, edit grid, column, row, glyph, origin)
 }

@@ -8,19 +8,18 @@ pub inline fn change_cell(
   edit picture: Bitmap,
   cell: Cell,
   edit grid: Grid,
-  first_column: Int,
-  first_row: Int,
   column: Int,
   row: Int,
   glyph: Glyph?,
+  origin: Origin,
 ) -> Rect? {
   require 0 <= column < grid.columns, 0 <= row < grid.rows
 
   spec was_right_size = is_size_of(old picture, cell, old grid)
-  spec was_up_to_date = is_painted(old picture, cell, old grid, first_column, first_row)
+  spec was_up_to_date = is_painted(old picture, Scene { cell, grid: old grid, origin })
   claim is_set(grid, old grid, column, row, glyph)
   claim if was_up_to_date or not was_right_size {
-    is_painted(picture, cell, grid, first_column, first_row)
+    is_painted(picture, Scene { cell, grid, origin })
   }
 
   // However large the grid is, at most nine cells are painted.
@@ -40,8 +39,9 @@ pub inline fn change_cell(
   reach = if is_diagonal(grid.get(column, row)) or is_diagonal(glyph) { 1 } else { 0 }
   grid.set(column, row, glyph)
 
+  scene = Scene { cell, grid, origin }
   if picture.width != grid.columns * cell.width or picture.height != grid.rows * cell.height {
-    paint(edit picture, cell, grid, first_column, first_row)
+    paint(edit picture, scene)
     return Rect {
       x: Span { start: 0, end: picture.width },
       y: Span { start: 0, end: picture.height },
@@ -49,18 +49,8 @@ pub inline fn change_cell(
   }
 
   cells = Rect { x: around(column, reach, grid.columns), y: around(row, reach, grid.rows) }
-  proof a_change_stays_near(
-    cell,
-    grid,
-    old grid,
-    first_column,
-    first_row,
-    column,
-    row,
-    glyph,
-    cells,
-  )
-  repaint_cells(edit picture, cell, grid, first_column, first_row, cells)
+  proof a_change_stays_near(scene, old grid, column, row, glyph, cells)
+  repaint_cells(edit picture, scene, cells)
 }
 
 // The columns or rows that are within reach of one, out of so many.
@@ -69,21 +59,13 @@ fn around(at: Size, reach: Size, count: Size) -> Span {
 }
 
 // Paints these columns and rows again, and returns the smallest rectangle around what changed.
-fn repaint_cells(
-  edit picture: Bitmap,
-  cell: Cell,
-  grid: Grid,
-  first_column: Int,
-  first_row: Int,
-  cells: Rect,
-) -> Rect? {
-  proved require is_size_of(picture, cell, grid),
-    cells.x.end <= grid.columns,
-    cells.y.end <= grid.rows
+fn repaint_cells(edit picture: Bitmap, scene: Scene, cells: Rect) -> Rect? {
+  proved require is_size_of(picture, scene.cell, scene.grid)
+  proved require cells.x.end <= scene.grid.columns, cells.y.end <= scene.grid.rows
   proved require cells.x.end - cells.x.start <= 3, cells.y.end - cells.y.start <= 3
   claim never panics
   claim paint_cell.calls.size <= 9
-  claim has_cells(picture, old picture, cell, grid, first_column, first_row, cells, 0, cells.y.end)
+  claim has_cells(picture, old picture, scene, cells, 0, cells.y.end)
   claim bounds_changes(result, old picture, picture)
 
   var changed: Rect? = none
@@ -91,23 +73,13 @@ fn repaint_cells(
     invariant paint_cell.calls.size <= 3 * (row - cells.y.start)
 
     for column in cells.x.start..cells.x.end {
-      invariant has_cells(
-        picture,
-        old picture,
-        cell,
-        grid,
-        first_column,
-        first_row,
-        cells,
-        column,
-        row,
-      )
+      invariant has_cells(picture, old picture, scene, cells, column, row)
       invariant bounds_changes(changed, old picture, picture)
 
       spec before = picture
-      tile = paint_cell(cell, grid, first_column, first_row, column, row)
-      pasted = paste(edit picture, tile, column * cell.width, row * cell.height)
-      proof cell_is_pasted(picture, before, tile, cell, grid, first_column, first_row, column, row)
+      tile = paint_cell(scene, column, row)
+      pasted = paste(edit picture, tile, column * scene.cell.width, row * scene.cell.height)
+      proof cell_is_pasted(picture, before, tile, scene, column, row)
       proof changes_add_up(changed, pasted, old picture, before, picture)
       changed = enclose(changed, pasted)
     }
@@ -118,25 +90,19 @@ fn repaint_cells(
 
 // Returns one cell of the picture that `paint` makes. It only looks at that cell and those around
 // it.
-fn paint_cell(
-  cell: Cell,
-  grid: Grid,
-  first_column: Int,
-  first_row: Int,
-  column: Size,
-  row: Size,
-) -> Bitmap {
-  require column < grid.columns, row < grid.rows
+fn paint_cell(scene: Scene, column: Size, row: Size) -> Bitmap {
+  require column < scene.grid.columns, row < scene.grid.rows
 
   claim never panics
-  claim is_tile_of(result, cell, grid, first_column, first_row, column, row)
+  claim is_tile_of(result, scene, column, row)
 
+  Scene { cell, grid, origin } = scene
   var tile = if grid.get(column, row) is some(glyph) {
     glyphs.draw(
       cell,
       glyph,
-      (first_column.floor_mod(2) + column) % 2,
-      (first_row.floor_mod(2) + row) % 2,
+      (origin.column.floor_mod(2) + column) % 2,
+      (origin.row.floor_mod(2) + row) % 2,
     )
   } else {
     Bitmap.new(cell.width, cell.height)
@@ -145,12 +111,8 @@ fn paint_cell(
   spec own = tile
   prove own.width == cell.width and own.height == cell.height
   prove every y in 0..cell.height, x in 0..cell.width {
-    own.at(x, y) == tile_pixel(
-      cell,
-      grid.get(column, row),
-      phase_of(first_column + column, first_row + row),
-      y * cell.width + x,
-    )
+    own.at(x, y)
+      == tile_pixel(cell, grid.get(column, row), phase_in(scene, column, row), y * cell.width + x)
   }
 
   join_corner(edit tile, cell, grid, column, row, 0, 0)
@@ -158,14 +120,7 @@ fn paint_cell(
   join_corner(edit tile, cell, grid, column, row + 1, 0, cell.height)
   join_corner(edit tile, cell, grid, column + 1, row + 1, cell.width, cell.height)
   prove every y in 0..cell.height, x in 0..cell.width {
-    tile.at(x, y) == painted_pixel(
-      cell,
-      grid,
-      first_column,
-      first_row,
-      column * cell.width + x,
-      row * cell.height + y,
-    )
+    tile.at(x, y) == painted_pixel(scene, column * cell.width + x, row * cell.height + y)
   } by {
     index_splits(column, x, cell.width)
     index_splits(row, y, cell.height)

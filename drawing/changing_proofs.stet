@@ -3,31 +3,13 @@
 part of painting
 
 // A pixel of the picture that `paint` makes.
-spec fn painted_pixel(
-  cell: Cell,
-  grid: Grid,
-  first_column: Int,
-  first_row: Int,
-  x: Int,
-  y: Int,
-) -> u8 {
-  max(
-    own_pixel(cell, grid, first_column, first_row, x, y),
-    joints_before(cell, grid, 0, grid.rows, x, y),
-  )
+spec fn painted_pixel(scene: Scene, x: Int, y: Int) -> u8 {
+  max(own_pixel(scene, x, y), joints_before(scene.cell, scene.grid, 0, scene.grid.rows, x, y))
 }
 
-spec fn is_painted(
-  picture: Bitmap,
-  cell: Cell,
-  grid: Grid,
-  first_column: Int,
-  first_row: Int,
-) -> Bool {
-  is_size_of(picture, cell, grid) and every y in 0..picture.height {
-    every x in 0..picture.width {
-      picture.at(x, y) == painted_pixel(cell, grid, first_column, first_row, x, y)
-    }
+spec fn is_painted(picture: Bitmap, scene: Scene) -> Bool {
+  is_size_of(picture, scene.cell, scene.grid) and every y in 0..picture.height {
+    every x in 0..picture.width { picture.at(x, y) == painted_pixel(scene, x, y) }
   }
 }
 
@@ -40,20 +22,11 @@ spec fn is_set(now: Grid, before: Grid, column: Int, row: Int, glyph: Glyph?) ->
   }
 }
 
-spec fn is_tile_of(
-  tile: Bitmap,
-  cell: Cell,
-  grid: Grid,
-  first_column: Int,
-  first_row: Int,
-  column: Int,
-  row: Int,
-) -> Bool {
+spec fn is_tile_of(tile: Bitmap, scene: Scene, column: Int, row: Int) -> Bool {
+  cell = scene.cell
   (left, top) = (column * cell.width, row * cell.height)
   tile.width == cell.width and tile.height == cell.height and every y in 0..cell.height {
-    every x in 0..cell.width {
-      tile.at(x, y) == painted_pixel(cell, grid, first_column, first_row, left + x, top + y)
-    }
+    every x in 0..cell.width { tile.at(x, y) == painted_pixel(scene, left + x, top + y) }
   }
 }
 
@@ -61,25 +34,17 @@ spec fn is_tile_of(
 spec fn has_cells(
   now: Bitmap,
   before: Bitmap,
-  cell: Cell,
-  grid: Grid,
-  first_column: Int,
-  first_row: Int,
+  scene: Scene,
   cells: Rect,
   next_column: Int,
   next_row: Int,
 ) -> Bool {
   now.width == before.width and now.height == before.height and every y in 0..now.height {
     every x in 0..now.width {
-      (column, row) = (x / cell.width, y / cell.height)
+      (column, row) = (x / scene.cell.width, y / scene.cell.height)
       is_done =
         cells.has(column, row) and (row < next_row or (row == next_row and column < next_column))
-      now.at(x, y)
-        == if is_done {
-          painted_pixel(cell, grid, first_column, first_row, x, y)
-        } else {
-          before.at(x, y)
-        }
+      now.at(x, y) == if is_done { painted_pixel(scene, x, y) } else { before.at(x, y) }
     }
   }
 }
@@ -88,41 +53,34 @@ proof fn cell_is_pasted(
   now: Bitmap,
   before: Bitmap,
   tile: Bitmap,
-  cell: Cell,
-  grid: Grid,
-  first_column: Int,
-  first_row: Int,
+  scene: Scene,
   column: Size,
   row: Size,
 ) {
-  spec left = column * cell.width
-  spec top = row * cell.height
+  spec left = column * scene.cell.width
+  spec top = row * scene.cell.height
 
-  require is_tile_of(tile, cell, grid, first_column, first_row, column, row)
+  require is_tile_of(tile, scene, column, row)
   require is_pasted(now, before, tile, left, top, left, top + tile.height)
 
   claim every y in 0..now.height, x in 0..now.width {
-    now.at(x, y)
-      == if x / cell.width == column and y / cell.height == row {
-        painted_pixel(cell, grid, first_column, first_row, x, y)
-      } else {
-        before.at(x, y)
-      }
+    is_in_cell = x / scene.cell.width == column and y / scene.cell.height == row
+    now.at(x, y) == if is_in_cell { painted_pixel(scene, x, y) } else { before.at(x, y) }
   }
 }
 
 // A glyph only affects its own cell, unless it's a diagonal, which affects those around it too.
 proof fn a_change_stays_near(
-  cell: Cell,
-  now: Grid,
+  scene: Scene,
   before: Grid,
-  first_column: Int,
-  first_row: Int,
   column: Size,
   row: Size,
   glyph: Glyph?,
   cells: Rect,
 ) {
+  spec cell = scene.cell
+  spec now = scene.grid
+
   require column < before.columns, row < before.rows, is_set(now, before, column, row, glyph)
   require cells.has(column, row)
   require if is_diagonal(before.get(column, row)) or is_diagonal(glyph) {
@@ -131,8 +89,7 @@ proof fn a_change_stays_near(
 
   claim every y in 0..now.rows * cell.height, x in 0..now.columns * cell.width {
     if not cells.has(x / cell.width, y / cell.height) {
-      painted_pixel(cell, now, first_column, first_row, x, y)
-        == painted_pixel(cell, before, first_column, first_row, x, y)
+      painted_pixel(scene, x, y) == painted_pixel(Scene { ..scene, grid: before }, x, y)
     }
   } by {
     spec i = x / cell.width

@@ -12,6 +12,7 @@ import ./cell { Cell, Pixels }
 import ./diagonals { Diagonal, joint }
 import ./glyph as glyphs { Glyph }
 import ./grid { Grid }
+import ./scene { Origin, Scene }
 
 // A shade looks different in odd and even columns, and in odd and even rows.
 const phases = 4
@@ -56,61 +57,55 @@ fn Tiles.add(edit self, cell: Cell, grid: Grid, number: u32, phase: Size) -> Siz
   start
 }
 
-pub fn paint(edit picture: Bitmap, cell: Cell, grid: Grid, first_column: Int, first_row: Int) {
-  claim is_size_of(picture, cell, grid)
+pub fn paint(edit picture: Bitmap, scene: Scene) {
+  claim is_size_of(picture, scene.cell, scene.grid)
   claim every y in 0..picture.height {
     every x in 0..picture.width {
-      own = own_pixel(cell, grid, first_column, first_row, x, y)
-      picture.at(x, y) == max(own, joints_before(cell, grid, 0, grid.rows, x, y))
+      own = own_pixel(scene, x, y)
+      picture.at(x, y) == max(own, joints_before(scene.cell, scene.grid, 0, scene.grid.rows, x, y))
     }
   }
 
+  Scene { cell, grid, .. } = scene
   (width, height) = (grid.columns * cell.width, grid.rows * cell.height)
   if picture.width != width or picture.height != height { picture = Bitmap.new(width, height) }
   if picture.pixels.is_empty() { return }
-  copy_tiles(edit picture, cell, grid, first_column, first_row)
+  copy_tiles(edit picture, scene)
   join_diagonals(edit picture, cell, grid)
 }
 
-fn copy_tiles(edit picture: Bitmap, cell: Cell, grid: Grid, first_column: Int, first_row: Int) {
-  proved require is_size_of(picture, cell, grid), grid.columns > 0
+fn copy_tiles(edit picture: Bitmap, scene: Scene) {
+  proved require is_size_of(picture, scene.cell, scene.grid), scene.grid.columns > 0
   claim never panics
-  claim is_size_of(picture, cell, grid)
-  claim has_own_pixels(picture, cell, grid, first_column, first_row, picture.height)
+  claim is_size_of(picture, scene.cell, scene.grid)
+  claim has_own_pixels(picture, scene, picture.height)
 
+  Scene { cell, grid, origin } = scene
   var tiles = Tiles { pixels: [], starts: List.filled(grid.palette.size * phases, none) }
   var starts = List<Size>()
   for row in 0..grid.rows {
     invariant is_size_of(picture, cell, grid) and tiles.is_valid(cell, grid)
 
     // The rows above are finished. What a copy spills below them is written over later.
-    invariant has_own_pixels(picture, cell, grid, first_column, first_row, row * cell.height)
+    invariant has_own_pixels(picture, scene, row * cell.height)
 
     starts.clear()
-    row_phase = (first_row.floor_mod(2) + row) % 2 * 2
+    row_phase = (origin.row.floor_mod(2) + row) % 2 * 2
     for column, number in grid.cells.chunk(row, grid.columns) {
       invariant tiles.is_valid(cell, grid) and starts.size == column
 
       // Adding a tile leaves the earlier ones where they were.
       invariant every i, start in starts {
-        has_tile(
-          tiles.pixels,
-          start,
-          cell,
-          grid.get(i, row),
-          phase_of(first_column + i, first_row + row),
-        )
+        has_tile(tiles.pixels, start, cell, grid.get(i, row), phase_in(scene, i, row))
       }
 
-      phase = row_phase + (first_column.floor_mod(2) + column) % 2
+      phase = row_phase + (origin.column.floor_mod(2) + column) % 2
       starts.push(tiles.start_of(cell, grid, number, phase))
     }
 
     spec before = picture
     copy_row(edit picture.pixels[row * cell.height * picture.width..], tiles.pixels, starts, cell)
-    proof row_is_copied(
-      picture, before, cell, grid, first_column, first_row, row, tiles.pixels, starts,
-    )
+    proof row_is_copied(picture, before, scene, row, tiles.pixels, starts)
   }
 }
 

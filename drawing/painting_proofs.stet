@@ -46,37 +46,23 @@ pub spec fn phase_of(column: Int, row: Int) -> Int {
   (if column % 2 == 0 { 0 } else { 1 }) + (if row % 2 == 0 { 0 } else { 2 })
 }
 
-// A pixel of the picture, before any joints are added.
-pub spec fn own_pixel(
-  cell: Cell,
-  grid: Grid,
-  first_column: Int,
-  first_row: Int,
-  x: Int,
-  y: Int,
-) -> u8 {
-  (column, row) = (x / cell.width, y / cell.height)
-  if not (0 <= column < grid.columns and 0 <= row < grid.rows) { return blank }
-  tile_pixel(
-    cell,
-    grid.get(column, row),
-    phase_of(first_column + column, first_row + row),
-    y % cell.height * cell.width + x % cell.width,
-  )
+// The phase of one of a grid's cells.
+spec fn phase_in(scene: Scene, column: Int, row: Int) -> Int {
+  phase_of(scene.origin.column + column, scene.origin.row + row)
 }
 
-spec fn has_own_pixels(
-  picture: Bitmap,
-  cell: Cell,
-  grid: Grid,
-  first_column: Int,
-  first_row: Int,
-  lines: Int,
-) -> Bool {
+// A pixel of the picture, before any joints are added.
+pub spec fn own_pixel(scene: Scene, x: Int, y: Int) -> u8 {
+  Scene { cell, grid, .. } = scene
+  (column, row) = (x / cell.width, y / cell.height)
+  if not (0 <= column < grid.columns and 0 <= row < grid.rows) { return blank }
+  i = y % cell.height * cell.width + x % cell.width
+  tile_pixel(cell, grid.get(column, row), phase_in(scene, column, row), i)
+}
+
+spec fn has_own_pixels(picture: Bitmap, scene: Scene, lines: Int) -> Bool {
   every y in 0..min(lines, picture.height) {
-    every x in 0..picture.width {
-      picture.at(x, y) == own_pixel(cell, grid, first_column, first_row, x, y)
-    }
+    every x in 0..picture.width { picture.at(x, y) == own_pixel(scene, x, y) }
   }
 }
 
@@ -153,31 +139,30 @@ spec fn has_piece(
 proof fn row_is_copied(
   now: Bitmap,
   before: Bitmap,
-  cell: Cell,
-  grid: Grid,
-  first_column: Int,
-  first_row: Int,
+  scene: Scene,
   row: Int,
   tiles: [u8],
   starts: [Size],
 ) {
+  spec cell = scene.cell
+  spec grid = scene.grid
   spec first = row * cell.height * now.width
 
   require is_size_of(now, cell, grid), is_size_of(before, cell, grid), 0 <= row < grid.rows
   require starts.size == grid.columns, 0 <= first <= now.pixels.size
-  require has_own_pixels(before, cell, grid, first_column, first_row, row * cell.height)
+  require has_own_pixels(before, scene, row * cell.height)
   require now.pixels[..first] == before.pixels[..first]
   require has_lines(now.pixels[first..], tiles, starts, cell, cell.height)
   require every i, start in starts {
-    has_tile(tiles, start, cell, grid.get(i, row), phase_of(first_column + i, first_row + row))
+    has_tile(tiles, start, cell, grid.get(i, row), phase_in(scene, i, row))
   }
 
-  claim has_own_pixels(now, cell, grid, first_column, first_row, (row + 1) * cell.height)
+  claim has_own_pixels(now, scene, (row + 1) * cell.height)
 
   prove (row + 1) * cell.height <= now.height
 
   prove every y in row * cell.height..(row + 1) * cell.height, x in 0..now.width {
-    now.at(x, y) == own_pixel(cell, grid, first_column, first_row, x, y)
+    now.at(x, y) == own_pixel(scene, x, y)
   } by {
     spec line = y - row * cell.height
     spec column = x / cell.width

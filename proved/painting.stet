@@ -93,7 +93,8 @@ pub proof fn a_painted_cell_shows_its_own_bitmap(
     x,
     y,
   )
-  prove own == painting.own_pixel(cell, grid, first_column, first_row, picture_x, picture_y)
+  spec origin = Origin { column: first_column, row: first_row }
+  prove own == painting.own_pixel(Scene { cell, grid, origin }, picture_x, picture_y)
   prove joint_ink(cell, grid, column, row, picture_x, picture_y)
     == painting.joints_before(cell, grid, 0, grid.rows, picture_x, picture_y)
 }
