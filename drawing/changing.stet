@@ -40,7 +40,7 @@ pub inline fn change_cell(
   grid.set(column, row, glyph)
 
   scene = Scene { cell, grid, origin }
-  if picture.width != grid.columns * cell.width or picture.height != grid.rows * cell.height {
+  if not scene.fits(picture) {
     paint(edit picture, scene)
     return Rect {
       x: Span { start: 0, end: picture.width },
@@ -96,14 +96,9 @@ fn paint_cell(scene: Scene, column: Size, row: Size) -> Bitmap {
   claim never panics
   claim is_tile_of(result, scene, column, row)
 
-  Scene { cell, grid, origin } = scene
+  Scene { cell, grid, .. } = scene
   var tile = if grid.get(column, row) is some(glyph) {
-    glyphs.draw(
-      cell,
-      glyph,
-      (origin.column.floor_mod(2) + column) % 2,
-      (origin.row.floor_mod(2) + row) % 2,
-    )
+    draw_in_phase(cell, glyph, scene.phase(column, row))
   } else {
     Bitmap.new(cell.width, cell.height)
   }
@@ -115,10 +110,10 @@ fn paint_cell(scene: Scene, column: Size, row: Size) -> Bitmap {
       == tile_pixel(cell, grid.get(column, row), phase_in(scene, column, row), y * cell.width + x)
   }
 
-  join_corner(edit tile, cell, grid, column, row, 0, 0)
-  join_corner(edit tile, cell, grid, column + 1, row, cell.width, 0)
-  join_corner(edit tile, cell, grid, column, row + 1, 0, cell.height)
-  join_corner(edit tile, cell, grid, column + 1, row + 1, cell.width, cell.height)
+  join_corner(edit tile, scene, column, row, 0, 0)
+  join_corner(edit tile, scene, column + 1, row, cell.width, 0)
+  join_corner(edit tile, scene, column, row + 1, 0, cell.height)
+  join_corner(edit tile, scene, column + 1, row + 1, cell.width, cell.height)
   prove every y in 0..cell.height, x in 0..cell.width {
     tile.at(x, y) == painted_pixel(scene, column * cell.width + x, row * cell.height + y)
   } by {
@@ -129,45 +124,46 @@ fn paint_cell(scene: Scene, column: Size, row: Size) -> Bitmap {
   tile
 }
 
-// Adds any joints at a cell's top left corner, which is at this position in the tile.
-fn join_corner(
+// Adds any joints at a cell's top left corner, which is at this position in the tile. It's inline
+// because most corners have none, and a call would cost more than finding that out.
+inline fn join_corner(
   edit tile: Bitmap,
-  cell: Cell,
-  grid: Grid,
+  scene: Scene,
   column: Int,
   row: Int,
   corner_x: Size,
   corner_y: Size,
 ) {
-  spec left = column * cell.width - corner_x
-  spec top = row * cell.height - corner_y
+  spec left = column * scene.cell.width - corner_x
+  spec top = row * scene.cell.height - corner_y
   claim never panics
   claim tile.width == old tile.width and tile.height == old tile.height
   claim every y in 0..tile.height {
     every x in 0..tile.width {
-      tile.at(x, y)
-        == max((old tile).at(x, y), joint_pixel(cell, grid, column, row, left + x, top + y))
+      ink = joint_pixel(scene.cell, scene.grid, column, row, left + x, top + y)
+      tile.at(x, y) == max((old tile).at(x, y), ink)
     }
   }
 
+  Scene { cell, grid, .. } = scene
   if not (1 <= column < grid.columns and 1 <= row < grid.rows) { return }
-  if is_falling(grid.get(column - 1, row - 1)) and is_falling(grid.get(column, row)) {
+  joints = joints_between(
+    slants_of(grid.get(column - 1, row - 1)),
+    slants_of(grid.get(column, row - 1)),
+    slants_of(grid.get(column - 1, row)),
+    slants_of(grid.get(column, row)),
+  )
+  if joints.falls {
     add_clipped_joint(edit tile, joint(cell, :falling), corner_x, corner_y)
   }
 
-  if is_rising(grid.get(column - 1, row)) and is_rising(grid.get(column, row - 1)) {
+  if joints.rises {
     add_clipped_joint(edit tile, joint(cell, :rising), corner_x, corner_y)
   }
 }
 
-fn is_diagonal(entry: Glyph?) -> Bool { entry is some(:diagonal(_)) }
-
-fn is_falling(entry: Glyph?) -> Bool { entry is some(:diagonal(diagonal)) and diagonal.falls }
-
-fn is_rising(entry: Glyph?) -> Bool { entry is some(:diagonal(diagonal)) and diagonal.rises }
-
-// Adds as much of a joint as lies in the tile. `add_joint` doesn't clip, as that would slow
-// `paint`.
+// Adds as much of a joint as lies in the tile. `add_joint` in painting.stet is the same without the
+// clipping, which would slow `paint`. A change to one belongs in both.
 fn add_clipped_joint(edit tile: Bitmap, piece: Bitmap, corner_x: Size, corner_y: Size) {
   claim never panics
   claim tile.width == old tile.width and tile.height == old tile.height

@@ -2,17 +2,6 @@
 
 part of painting
 
-// A pixel of the picture that `paint` makes.
-spec fn painted_pixel(scene: Scene, x: Int, y: Int) -> u8 {
-  max(own_pixel(scene, x, y), joints_before(scene.cell, scene.grid, 0, scene.grid.rows, x, y))
-}
-
-spec fn is_painted(picture: Bitmap, scene: Scene) -> Bool {
-  is_size_of(picture, scene.cell, scene.grid) and every y in 0..picture.height {
-    every x in 0..picture.width { picture.at(x, y) == painted_pixel(scene, x, y) }
-  }
-}
-
 // Whether a grid has this glyph in one cell, and is otherwise as it was.
 spec fn is_set(now: Grid, before: Grid, column: Int, row: Int, glyph: Glyph?) -> Bool {
   now.columns == before.columns and now.rows == before.rows and every y in 0..now.rows {

@@ -5,6 +5,7 @@
 
 part changing, changing_proofs, painting_proofs
 
+import hint
 import ./bitmap {
   Bitmap, Rect, Span, blank, bounds_changes, changes_add_up, darken, enclose, is_pasted, paste,
 }
@@ -12,10 +13,7 @@ import ./cell { Cell, Pixels }
 import ./diagonals { Diagonal, joint }
 import ./glyph as glyphs { Glyph }
 import ./grid { Grid }
-import ./scene { Origin, Scene }
-
-// A shade looks different in odd and even columns, and in odd and even rows.
-const phases = 4
+import ./scene { Origin, Scene, draw_in_phase, is_diagonal, joints_between, phases, slants_of }
 
 // The most bytes that `copy_row` moves in a copy of a fixed size. Each tile has this many spare
 // after it.
@@ -39,11 +37,12 @@ fn Tiles.add(edit self, cell: Cell, grid: Grid, number: u32, phase: Size) -> Siz
   claim @is_valid(cell, grid) and (old @pixels).is_prefix_of(@pixels)
   claim has_tile(@pixels, result, cell, grid.palette[number], phase)
 
+  // This is rarely called, and slows the loops of `copy_tiles` if it's inlined there.
+  hint.no_inline()
+
   start = @pixels.size
   entry = grid.palette[number]
-  if entry is some(glyph) {
-    @pixels.extend(glyphs.draw(cell, glyph, phase % 2, phase / 2).pixels)
-  }
+  if entry is some(glyph) { @pixels.extend(draw_in_phase(cell, glyph, phase).pixels) }
 
   @pixels.grow_to(start + cell.width * cell.height + longest_copy, blank)
 
@@ -58,20 +57,16 @@ fn Tiles.add(edit self, cell: Cell, grid: Grid, number: u32, phase: Size) -> Siz
 }
 
 pub fn paint(edit picture: Bitmap, scene: Scene) {
-  claim is_size_of(picture, scene.cell, scene.grid)
-  claim every y in 0..picture.height {
-    every x in 0..picture.width {
-      own = own_pixel(scene, x, y)
-      picture.at(x, y) == max(own, joints_before(scene.cell, scene.grid, 0, scene.grid.rows, x, y))
-    }
+  claim is_painted(picture, scene)
+
+  if not scene.fits(picture) {
+    (width, height) = scene.size()
+    picture = Bitmap.new(width, height)
   }
 
-  Scene { cell, grid, .. } = scene
-  (width, height) = (grid.columns * cell.width, grid.rows * cell.height)
-  if picture.width != width or picture.height != height { picture = Bitmap.new(width, height) }
   if picture.pixels.is_empty() { return }
   copy_tiles(edit picture, scene)
-  join_diagonals(edit picture, cell, grid)
+  join_diagonals(edit picture, scene)
 }
 
 fn copy_tiles(edit picture: Bitmap, scene: Scene) {
@@ -80,7 +75,7 @@ fn copy_tiles(edit picture: Bitmap, scene: Scene) {
   claim is_size_of(picture, scene.cell, scene.grid)
   claim has_own_pixels(picture, scene, picture.height)
 
-  Scene { cell, grid, origin } = scene
+  Scene { cell, grid, .. } = scene
   var tiles = Tiles { pixels: [], starts: List.filled(grid.palette.size * phases, none) }
   var starts = List<Size>()
   for row in 0..grid.rows {
@@ -90,7 +85,6 @@ fn copy_tiles(edit picture: Bitmap, scene: Scene) {
     invariant has_own_pixels(picture, scene, row * cell.height)
 
     starts.clear()
-    row_phase = (origin.row.floor_mod(2) + row) % 2 * 2
     for column, number in grid.cells.chunk(row, grid.columns) {
       invariant tiles.is_valid(cell, grid) and starts.size == column
 
@@ -99,8 +93,7 @@ fn copy_tiles(edit picture: Bitmap, scene: Scene) {
         has_tile(tiles.pixels, start, cell, grid.get(i, row), phase_in(scene, i, row))
       }
 
-      phase = row_phase + (origin.column.floor_mod(2) + column) % 2
-      starts.push(tiles.start_of(cell, grid, number, phase))
+      starts.push(tiles.start_of(cell, grid, number, scene.phase(column, row)))
     }
 
     spec before = picture
@@ -153,15 +146,17 @@ inline fn copy_line(edit out: [u8], tiles: [u8], starts: [Size], width: Pixels, 
 }
 
 // Adds a joint at each corner where a diagonal runs on into the next cell.
-fn join_diagonals(edit picture: Bitmap, cell: Cell, grid: Grid) {
-  proved require is_size_of(picture, cell, grid)
+fn join_diagonals(edit picture: Bitmap, scene: Scene) {
+  proved require is_size_of(picture, scene.cell, scene.grid)
   claim never panics
-  claim is_size_of(picture, cell, grid)
-  claim has_joints(picture, old picture, cell, grid, 0, grid.rows)
+  claim is_size_of(picture, scene.cell, scene.grid)
+  claim has_joints(picture, old picture, scene.cell, scene.grid, 0, scene.grid.rows)
 
-  if not grid.palette.any(entry => entry is some(:diagonal(_))) { return }
-  falls = grid.palette.map(entry => entry is some(:diagonal(diagonal)) and diagonal.falls)
-  rises = grid.palette.map(entry => entry is some(:diagonal(diagonal)) and diagonal.rises)
+  Scene { cell, grid, .. } = scene
+  if not grid.palette.any(is_diagonal) { return }
+
+  // Each entry is only examined once, however many cells hold it.
+  slants = grid.palette.map(slants_of)
   (falling, rising) = (joint(cell, :falling), joint(cell, :rising))
   for row in 1..grid.rows {
     invariant is_size_of(picture, cell, grid)
@@ -175,11 +170,14 @@ fn join_diagonals(edit picture: Bitmap, cell: Cell, grid: Grid) {
 
       spec before = picture
       (x, y) = (column * cell.width, row * cell.height)
-      if falls[above[column - 1]] and falls[below[column]] {
-        add_joint(edit picture, falling, x, y)
-      }
-
-      if rises[below[column - 1]] and rises[above[column]] { add_joint(edit picture, rising, x, y) }
+      joints = joints_between(
+        slants[above[column - 1]],
+        slants[above[column]],
+        slants[below[column - 1]],
+        slants[below[column]],
+      )
+      if joints.falls { add_joint(edit picture, falling, x, y) }
+      if joints.rises { add_joint(edit picture, rising, x, y) }
       prove every j in 0..picture.height {
         every i in 0..picture.width {
           picture.at(i, j) == max(before.at(i, j), joint_pixel(cell, grid, column, row, i, j))
@@ -191,6 +189,8 @@ fn join_diagonals(edit picture: Bitmap, cell: Cell, grid: Grid) {
   }
 }
 
+// Adds a joint that lies wholly in the picture. `add_clipped_joint` in changing.stet is the same
+// but for its clipping, which would slow `paint`. A change to one belongs in both.
 fn add_joint(edit picture: Bitmap, piece: Bitmap, corner_x: Int, corner_y: Int) {
   proved require piece.width % 2 == 0,
     piece.width / 2 <= corner_x <= picture.width - piece.width / 2

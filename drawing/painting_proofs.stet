@@ -2,6 +2,17 @@
 
 part of painting
 
+// A pixel of the picture that `paint` makes.
+spec fn painted_pixel(scene: Scene, x: Int, y: Int) -> u8 {
+  max(own_pixel(scene, x, y), joints_before(scene.cell, scene.grid, 0, scene.grid.rows, x, y))
+}
+
+spec fn is_painted(picture: Bitmap, scene: Scene) -> Bool {
+  is_size_of(picture, scene.cell, scene.grid) and every y in 0..picture.height {
+    every x in 0..picture.width { picture.at(x, y) == painted_pixel(scene, x, y) }
+  }
+}
+
 // A byte of the bitmap that `draw` returns for a palette's entry.
 pub spec fn tile_pixel(cell: Cell, entry: Glyph?, phase: Int, i: Int) -> u8 {
   opaque
