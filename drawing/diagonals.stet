@@ -1,6 +1,6 @@
 // Light lines that run from one corner of the cell to the opposite one.
 
-import ./bitmap { Bitmap, coverage_of, darken }
+import ./bitmap { Bitmap, coverage_of, set }
 import ./cell { Cell }
 
 // A rising line is like a slash, and a falling one like a backslash. A cross has both.
@@ -40,9 +40,19 @@ fn Slope.coverage(self, x: Int, y: Int) -> u8 {
 pub fn Slope.share_below(self, distance: F64) -> F64 {
   longer = max(@width, @height)
   if distance.abs() <= (@width - @height).abs() { return 0.5 + distance / (2.0 * longer) }
-  depth = max(0.0, @width + @height - distance.abs())
-  triangle = depth * depth / (8.0 * @width * @height)
+  from_corner = max(0.0, @width + @height - distance.abs())
+  triangle = from_corner * from_corner / (8.0 * @width * @height)
   if distance < 0.0 { triangle } else { 1.0 - triangle }
+}
+
+// The same line, in a cell that's this many times as wide and as high. Distances are scaled so that
+// they grow with the cell's area.
+fn Slope.stretched(self, across: F64, down: F64) -> Slope {
+  Slope {
+    width: @width * across,
+    height: @height * down,
+    half_thickness: @half_thickness * across * down,
+  }
 }
 
 // The line misses every pixel whose center is this far from it.
@@ -57,42 +67,37 @@ fn Slope.columns_near(self, cell: Cell, y: Int) -> (Int, Int) {
   (first, last)
 }
 
+// Only the falling line's upper half is measured, since the rest is its mirror images. For a cross,
+// the left half of that is enough.
 pub fn draw(cell: Cell, diagonal: Diagonal) -> Bitmap {
-  if diagonal is :cross { return draw_cross(cell) }
   var bitmap = Bitmap.new(cell.width, cell.height)
   slope = slope_of(cell)
-  for y in 0..cell.height {
-    (first, last) = slope.columns_near(cell, y)
-    for x in first..=last { add_pixel(edit bitmap, diagonal, x, y, slope.coverage(x, y)) }
-  }
-
-  bitmap
-}
-
-// In the cell's upper left quarter, the falling line covers all that the rising one does. So that
-// quarter of a cross is just the falling line, and the other three are its mirror images.
-fn draw_cross(cell: Cell) -> Bitmap {
-  var bitmap = Bitmap.new(cell.width, cell.height)
-  slope = slope_of(cell)
+  is_cross = diagonal is :cross
+  last_column = if is_cross { (cell.width - 1) / 2 } else { cell.width - 1 }
   for y in 0..=(cell.height - 1) / 2 {
     (first, last) = slope.columns_near(cell, y)
-    for x in first..=min(last, (cell.width - 1) / 2) {
-      coverage = slope.coverage_in_quarter(cell, x, y)
-      add_pixel(edit bitmap, :cross, x, y, coverage)
-      add_pixel(edit bitmap, :cross, x, cell.height - 1 - y, coverage)
+    for x in first..=min(last, last_column) {
+      coverage = if is_cross { slope.cross_coverage(cell, x, y) } else { slope.coverage(x, y) }
+      set_images(edit bitmap, diagonal, x, y, coverage)
     }
   }
 
   bitmap
 }
 
-// The share that the line covers of a pixel's part in the cell's upper left quarter. In the middle
-// column or row of an odd cell, the cell is stretched until that part is a whole pixel. On the
-// scale of `depth`, doubling one of the cell's lengths is the same as halving the other.
-fn Slope.coverage_in_quarter(self, cell: Cell, x: Int, y: Int) -> u8 {
-  (column, height) = if 2 * x + 1 == cell.width { (2 * x, @height / 2.0) } else { (x, @height) }
-  (row, width) = if 2 * y + 1 == cell.height { (2 * y, @width / 2.0) } else { (y, @width) }
-  Slope { ..self, width, height }.coverage(column, row)
+// The share that a cross's two lines cover together, of a pixel in the cell's upper left quarter.
+//
+// In that quarter, the falling line covers all that the rising one does, so it's the only one to
+// measure. But a pixel in the middle column of an odd cell has just its left half there. Its right
+// half is the mirror image, so the whole pixel has the same share as that half.
+//
+// `coverage` only measures whole pixels. So the cell is stretched to twice its width, which changes
+// no share, and makes that half into the whole pixel in column 2x. The middle row works likewise.
+fn Slope.cross_coverage(self, cell: Cell, x: Int, y: Int) -> u8 {
+  across = if 2 * x + 1 == cell.width { 2 } else { 1 }
+  down = if 2 * y + 1 == cell.height { 2 } else { 1 }
+  if across == 1 and down == 1 { return @coverage(x, y) }
+  @stretched(F64(across), F64(down)).coverage(across * x, down * y)
 }
 
 // The piece of line around a corner where two diagonals meet end to end. Cut off at their cells'
@@ -108,17 +113,30 @@ pub fn joint(cell: Cell, diagonal: Diagonal) -> Bitmap {
   half_width = (slope.half_thickness / (2.0 * slope.height)).ceil().to_int_clamped(1, cell.width)
   half_height = (slope.half_thickness / (2.0 * slope.width)).ceil().to_int_clamped(1, cell.height)
   var bitmap = Bitmap.new(2 * half_width, 2 * half_height)
-  for y in 0..bitmap.height {
-    for x in 0..bitmap.width {
-      add_pixel(edit bitmap, diagonal, x, y, slope.coverage(x - half_width, y - half_height))
+
+  // As in `draw`, a cross's upper left quarter is just the falling line. Here the lines cross
+  // between pixels, so no pixel is in two quarters, and none needs `cross_coverage`.
+  columns = if diagonal is :cross { half_width } else { bitmap.width }
+  for y in 0..half_height {
+    for x in 0..columns {
+      set_images(edit bitmap, diagonal, x, y, slope.coverage(x - half_width, y - half_height))
     }
   }
 
   bitmap
 }
 
-// Adds a pixel of the falling line, or its mirror image, or both.
-fn add_pixel(edit bitmap: Bitmap, diagonal: Diagonal, x: Int, y: Int, coverage: u8) {
-  if diagonal.falls { darken(edit bitmap, x, y, coverage) }
-  if diagonal.rises { darken(edit bitmap, bitmap.width - 1 - x, y, coverage) }
+// Sets a pixel of the falling line wherever a diagonal has it. A line is the same after a half
+// turn, and a rising one is the falling one's mirror image.
+fn set_images(edit bitmap: Bitmap, diagonal: Diagonal, x: Int, y: Int, coverage: u8) {
+  (mirrored_x, mirrored_y) = (bitmap.width - 1 - x, bitmap.height - 1 - y)
+  if diagonal.falls {
+    set(edit bitmap, x, y, coverage)
+    set(edit bitmap, mirrored_x, mirrored_y, coverage)
+  }
+
+  if diagonal.rises {
+    set(edit bitmap, mirrored_x, y, coverage)
+    set(edit bitmap, x, mirrored_y, coverage)
+  }
 }
