@@ -6,13 +6,12 @@
 part changing, changing_proofs, painting_proofs
 
 import hint
-import ./bitmap {
-  Bitmap, Rect, Span, blank, bounds_changes, changes_add_up, darken, enclose, is_pasted, paste,
-}
+import ./bitmap { Bitmap, Rect, Span, blank, darken }
 import ./cell { Cell, Pixels }
 import ./diagonals { Diagonal, joint }
 import ./glyph as glyphs { Glyph }
 import ./grid { Grid }
+import ./pasting { bounds_changes, changes_add_up, enclose, is_pasted, paste }
 import ./scene { Origin, Scene, draw_in_phase, is_diagonal, joints_between, phases, slants_of }
 
 // The most bytes that `copy_row` moves in a copy of a fixed size. Each tile has this many spare
