@@ -1,4 +1,4 @@
-// How triangles and Powerline's separators fit their neighbors.
+// What each corner triangle covers, and that it fills a cell with its complement.
 
 part of proved
 
@@ -29,24 +29,4 @@ pub proof fn a_triangle_fills_its_own_corner(cell: Cell, triangle: Triangle, x: 
   spec depth = depth_in(cell, triangle, x, y)
   claim if depth >= cell.width + cell.height { draw(cell, :triangle(triangle)).at(x, y) == 255 }
   claim if depth <= -(cell.width + cell.height) { draw(cell, :triangle(triangle)).at(x, y) == 0 }
-}
-
-pub proof fn a_solid_separator_meets_its_segment(cell: Cell, separator: Separator, y: Int) {
-  require not separator.is_thin, 0 <= y < cell.height
-
-  spec beside_segment = if separator.points is :right { 0 } else { cell.width - 1 }
-  claim draw(cell, :separator(separator)).at(beside_segment, y) == 255
-}
-
-pub proof fn separators_are_symmetric(cell: Cell, right: Separator, x: Int, y: Int) {
-  require right.points is :right, 0 <= x < cell.width, 0 <= y < cell.height
-
-  spec left = Separator { ..right, points: :left }
-  claim draw(cell, :separator(left)).at(cell.width - 1 - x, y)
-    == draw(cell, :separator(right)).at(x, y)
-  claim draw(cell, :separator(right)).at(x, cell.height - 1 - y)
-    == draw(cell, :separator(right)).at(x, y)
-
-  prove separators.coverage(cell, right, x, cell.height - 1 - y)
-    == separators.coverage(cell, right, x, y)
 }
