@@ -15,18 +15,10 @@ spec fn largest_radius(cell: Cell, thickness: Int) -> Int {
   (min(cell.width, cell.height) - thickness) / 2 - 1
 }
 
-spec fn arc_thickness(cell: Cell, line: Line) -> Int {
-  match line {
-    :light => cell.light
-    :heavy => cell.heavy
-    :double => if has_room_for_doubles(cell) { 3 * cell.light } else { cell.light }
-  }
-}
-
 // How many whole pixels lie between an arc's center and a pixel, toward the corner that it rounds.
 // It's negative on the other side of the center.
 spec fn steps_across(cell: Cell, corner: Corner, line: Line, x: Int) -> Int {
-  thickness = arc_thickness(cell, line)
+  thickness = thickness_of(cell, line)
   largest_radius(cell, thickness)
     + if corner is :top_left | :bottom_left {
       (cell.width + thickness) / 2 - 1 - x
@@ -36,7 +28,7 @@ spec fn steps_across(cell: Cell, corner: Corner, line: Line, x: Int) -> Int {
 }
 
 spec fn steps_down(cell: Cell, corner: Corner, line: Line, y: Int) -> Int {
-  thickness = arc_thickness(cell, line)
+  thickness = thickness_of(cell, line)
   largest_radius(cell, thickness)
     + if corner is :top_left | :top_right {
       (cell.height + thickness) / 2 - 1 - y
@@ -65,7 +57,7 @@ pub proof fn an_arc_has_the_largest_radius(cell: Cell, corner: Corner, line: Lin
 
   spec across = steps_across(cell, corner, line, x)
   spec down = steps_down(cell, corner, line, y)
-  spec thickness = arc_thickness(cell, line)
+  spec thickness = thickness_of(cell, line)
   spec inner = largest_radius(cell, thickness)
   spec outer = inner + thickness
   spec is_double = line is :double and has_room_for_doubles(cell)

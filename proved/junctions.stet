@@ -11,27 +11,20 @@ spec fn arm_on(arms: Arms, side: Side) -> Arm {
   }
 }
 
-// How thick an arm is, including a double line's gap.
-spec fn thickness_of(cell: Cell, arm: Arm) -> Int {
-  match line_of(arm) {
-    none => 0
-    some(:light) => cell.light
-    some(:heavy) => cell.heavy
-    some(:double) => if has_room_for_doubles(cell) { 3 * cell.light } else { cell.light }
-  }
-}
-
 spec fn is_drawn_double(cell: Cell, arm: Arm) -> Bool {
   line_of(arm) is some(:double) and has_room_for_doubles(cell)
 }
 
 // The junction is the rectangle in the middle of the cell where the arms cross.
 spec fn junction_width(cell: Cell, arms: Arms) -> Int {
-  max(cell.light, max(thickness_of(cell, arms.up), thickness_of(cell, arms.down)))
+  max(cell.light, max(thickness_of(cell, line_of(arms.up)), thickness_of(cell, line_of(arms.down))))
 }
 
 spec fn junction_height(cell: Cell, arms: Arms) -> Int {
-  max(cell.light, max(thickness_of(cell, arms.left), thickness_of(cell, arms.right)))
+  max(
+    cell.light,
+    max(thickness_of(cell, line_of(arms.left)), thickness_of(cell, line_of(arms.right))),
+  )
 }
 
 // Whether a pixel is on a bar that runs from one side to the far side of a rectangle in the middle.
@@ -55,7 +48,7 @@ spec fn is_on_bar(
 // An arm's outline runs at its full thickness from its edge right across the junction, so any two
 // overlap.
 spec fn is_in_outline(cell: Cell, arms: Arms, side: Side, x: Int, y: Int) -> Bool {
-  thickness = thickness_of(cell, arm_on(arms, side))
+  thickness = thickness_of(cell, line_of(arm_on(arms, side)))
   is_on_bar(cell, side, thickness, junction_width(cell, arms), junction_height(cell, arms), x, y)
 }
 
@@ -179,7 +172,7 @@ spec fn may_be_gap(cell: Cell, arms: Arms, side: Side, x: Int, y: Int) -> Bool {
   arm_on(arms, side) is :dashed(_, _)
     and if is_straight_dashed_line(cell, arms) {
       is_in_middle(
-        thickness_of(cell, arm_on(arms, side)),
+        thickness_of(cell, line_of(arm_on(arms, side))),
         edge_size(cell, side),
         if side is :left | :right { y } else { x },
       )

@@ -7,6 +7,16 @@ spec fn has_room_for_doubles(cell: Cell) -> Bool {
   3 * cell.light + 2 <= cell.width and 3 * cell.light + 2 <= cell.height
 }
 
+// How thick a line is, including a double line's gap.
+spec fn thickness_of(cell: Cell, line: Line?) -> Int {
+  match line {
+    none => 0
+    some(:light) => cell.light
+    some(:heavy) => cell.heavy
+    some(:double) => if has_room_for_doubles(cell) { 3 * cell.light } else { cell.light }
+  }
+}
+
 // Whether a line has ink at this position across a cell. It's centered, to the pixel above or to
 // the left.
 spec fn is_on_line(cell: Cell, line: Line?, length: Int, at: Int) -> Bool {
