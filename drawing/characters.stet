@@ -1,5 +1,11 @@
-// The glyph for each character that the package draws. The eleven blocks and shades from Symbols
-// for Legacy Computing are the complements that Block Elements lacks.
+// The glyph for each character that the package draws. They come from these ranges:
+// - Box Drawing and Block Elements, U+2500 to U+259F: all of them.
+// - Geometric Shapes, U+25E2 to U+25E5: the four corner triangles.
+// - Braille Patterns, U+2800 to U+28FF: all of them.
+// - Private use, U+E0B0 to U+E0BF: Powerline's separators, triangles and slanted lines.
+// - Symbols for Legacy Computing Supplement, from U+1CD00: all but two of the octants.
+// - Symbols for Legacy Computing, from U+1FB00: the sextants, those two octants, and eleven blocks
+//   and shades, which are the complements that Block Elements lacks.
 
 import ./blocks { Block, Quadrants }
 import ./glyph { Glyph }
@@ -12,14 +18,29 @@ pub inline fn glyph_of(character: Char) -> Glyph? {
   if character < '─' or '\u{28ff}' < character < '\u{e0b0}' { return none }
   if arms_of(character) is some(arms) { return :lines(arms) }
   if block_of(character) is some(block) { return :block(block) }
-  rarer_glyph_of(character)
+  pattern_or_shape_of(character)
 }
 
-fn rarer_glyph_of(character: Char) -> Glyph? {
-  if character is '\u{2800}'..='\u{28ff}' { return :braille(Int(character) - 0x2800) }
-  if mosaic_of(character) is some(mosaic) { return :mosaic(mosaic) }
-  if separator_of(character) is some(separator) { return :separator(separator) }
-  other_glyph_of(character)
+// The patterns are braille, mosaics and shades. The shapes are whatever is curved or slanted.
+table pattern_or_shape_of(character: Char) -> Glyph? {
+  '\u{2800}'..='\u{28ff}'                => :braille(Int(character) - 0x2800)
+  '░'                                    => :shade(:light)
+  '▒'                                    => :shade(:medium)
+  '\u{1fb90}'                            => :shade(:inverse_medium)
+  '▓'                                    => :shade(:dark)
+  '╭'                                    => :arc(:top_left, :light)
+  '╮'                                    => :arc(:top_right, :light)
+  '╰'                                    => :arc(:bottom_left, :light)
+  '╯'                                    => :arc(:bottom_right, :light)
+  '\u{2571}' or '\u{e0bb}' or '\u{e0bd}' => :diagonal(:rising)
+  '\u{2572}' or '\u{e0b9}' or '\u{e0bf}' => :diagonal(:falling)
+  '╳'                                    => :diagonal(:cross)
+  '◢' or '\u{e0ba}'                      => :triangle(:lower_right)
+  '◣' or '\u{e0b8}'                      => :triangle(:lower_left)
+  '◤' or '\u{e0bc}'                      => :triangle(:upper_left)
+  '◥' or '\u{e0be}'                      => :triangle(:upper_right)
+  '\u{e0b0}'..='\u{e0b7}'                => :separator(try separator_of(character))
+  else                                   => :mosaic(try mosaic_of(character))
 }
 
 table arms_of(character: Char) -> Arms? {
@@ -239,25 +260,4 @@ table separator_of(character: Char) -> Separator? {
   '\u{e0b6}' => Separator { shape: :cap, points: :left }
   '\u{e0b7}' => Separator { shape: :cap, points: :left, is_thin: true }
   else       => none
-}
-
-table other_glyph_of(character: Char) -> Glyph? {
-  '╭'                      => :arc(:top_left, :light)
-  '╮'                      => :arc(:top_right, :light)
-  '╰'                      => :arc(:bottom_left, :light)
-  '╯'                      => :arc(:bottom_right, :light)
-  '\u{2571}'               => :diagonal(:rising)
-  '\u{2572}'               => :diagonal(:falling)
-  '╳'                      => :diagonal(:cross)
-  '░'                      => :shade(:light)
-  '▒'                      => :shade(:medium)
-  '\u{1fb90}'              => :shade(:inverse_medium)
-  '▓'                      => :shade(:dark)
-  '\u{e0bb}' or '\u{e0bd}' => :diagonal(:rising)
-  '\u{e0b9}' or '\u{e0bf}' => :diagonal(:falling)
-  '◢' or '\u{e0ba}'        => :triangle(:lower_right)
-  '◣' or '\u{e0b8}'        => :triangle(:lower_left)
-  '◤' or '\u{e0bc}'        => :triangle(:upper_left)
-  '◥' or '\u{e0be}'        => :triangle(:upper_right)
-  else                     => none
 }
