@@ -1,4 +1,5 @@
-// Times drawing every character, painting a 4K screen that's full of them, and changing one cell.
+// Times drawing the 160 box and block characters, painting a 4K screen that's full of them, and
+// changing one cell.
 import random
 import seamless { Bitmap, Cell, Glyph, Grid, Pixels }
 import extra/timing
@@ -36,20 +37,20 @@ fn time_change(cell: Cell, columns: Size, rows: Size, character: Char) -> Text {
 }
 
 fn main() {
-  all = glyphs_between(0x2500, 0x259f)
+  boxes_and_blocks = glyphs_between(0x2500, 0x259f)
   diagonals = glyphs_between(0x2571, 0x2572)
   sizes: List<(Pixels, Pixels)> = [(6, 12), (10, 20), (20, 40), (40, 80)]
   for (width, height) in sizes {
     cell = Cell(width, height)
     cells = timing.inputs([cell])
-    mixed = timing.inputs([full_screen(cell, all)])
+    mixed = timing.inputs([full_screen(cell, boxes_and_blocks)])
     maze = timing.inputs([full_screen(cell, diagonals)])
     var picture = Bitmap(0, 0)
     report = timing.run((edit bench) => {
       bench.time(
-        "draw all 160",
+        "draw 160 boxes and blocks",
         cells,
-        each_cell => all.map(glyph => seamless.draw(each_cell, glyph)),
+        each_cell => boxes_and_blocks.map(glyph => seamless.draw(each_cell, glyph)),
       )
       bench.time("paint", mixed, grid => seamless.paint(cell, grid))
       bench.time("repaint", mixed, grid => {
