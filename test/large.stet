@@ -1,7 +1,7 @@
 // Draws every character in the widest and tallest cells, and paints and changes an 8K screen.
 import seamless { Bitmap, Cell, Glyph, Grid, change_cell, draw, glyph_of, paint }
 
-fn every_glyph() -> List<Glyph> {
+fn glyphs_of_characters() -> List<Glyph> {
   List.filled_by(0x20000, code => u32(code)).filter_map(code => glyph_of(try Char.of(code)))
 }
 
@@ -19,7 +19,7 @@ fn change_every_cell(cell: Cell, take grid: Grid, glyphs: [Glyph]) {
 }
 
 fn main() {
-  glyphs = every_glyph()
+  glyphs = glyphs_of_characters()
   if glyphs.size != 743 { panic("some characters have no glyph") }
   for cell in [Cell(65_535, 8), Cell(8, 65_535)] {
     for i, glyph in glyphs {

@@ -1,5 +1,6 @@
 import seamless { Arm, Arms, Bitmap, Cell, Corner, Line, draw }
-import ./helpers { Sizes, column_of, count_regions, row_of, side_by_side }
+import ./inputs { Sizes }
+import ./pictures { column_of, count_regions, row_of, side_by_side }
 
 test "╭ ╮ ╰ ╯ turn the right ways" {
   expect side_by_side(Corner.all.map(corner => draw(Cell(7, 9), :arc(corner, :light)))) == """

@@ -1,5 +1,6 @@
 import seamless { Block, Cell, Quadrants, draw }
-import ./helpers { Sizes, fill_exactly_once, side_by_side }
+import ./inputs { Sizes }
+import ./pictures { fill_exactly_once, side_by_side }
 
 test "▀ ▄ ▌ ▐ ▁ ▕ ▞ ▙ in a cell with odd sides" {
   blocks: List<Block> = [

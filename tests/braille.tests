@@ -1,5 +1,6 @@
 import seamless { Bitmap, Cell, Dots, Grid, draw, paint }
-import ./helpers { Sizes, count_regions, draw_character, large_cells, solid_in }
+import ./inputs { Sizes, large_cells }
+import ./pictures { count_regions, draw_character, solid_in }
 
 // A cell with a dot of this side at each of these columns, in each of these rows.
 fn dots_at(cell: Cell, side: Int, columns: [Int], rows: [Int]) -> Bitmap {

@@ -2,7 +2,7 @@ import random
 import seamless { Bitmap, Cell, Glyph, Grid, Rect, Span, change_cell, glyph_of, paint, repaint }
 import sim
 import tasks
-import ./helpers { Sizes }
+import ./inputs { Sizes }
 
 // A rectangle's first and last column, and its first and last row.
 fn rect(left: Size, right: Size, top: Size, bottom: Size) -> Rect {

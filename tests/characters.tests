@@ -1,5 +1,5 @@
 import seamless { Arm, Arms, Block, Cell, Glyph, Quadrants, draw, glyph_of }
-import ./helpers { fill_exactly_once }
+import ./pictures { fill_exactly_once }
 
 // Each line has a code point and its name in the Unicode Character Database.
 const names: [u8] = embed "unicode_names.txt"

@@ -1,5 +1,6 @@
 import seamless { Arm, Arms, Cell, DashCount, Line, draw }
-import ./helpers { Sizes, column_of, row_of, side_by_side }
+import ./inputs { Sizes }
+import ./pictures { column_of, row_of, side_by_side }
 
 fn dashed_row(width: Int, count: DashCount) -> Text {
   arm = Arm.dashed(:light, count)

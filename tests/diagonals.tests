@@ -1,8 +1,7 @@
 import seamless { Cell, Diagonal, Pixels, draw, joint }
-import ./helpers {
-  Sizes, column_of, cross_coverage, draw_character, falling_line_coverage, is_rounded, large_cells,
-  side_by_side,
-}
+import ./areas { cross_coverage, falling_line_coverage, is_rounded }
+import ./inputs { Sizes, large_cells }
+import ./pictures { column_of, draw_character, side_by_side }
 
 test "diagonals run from corner to corner" {
   expect side_by_side(Diagonal.all.map(diagonal => draw(Cell(5, 5), :diagonal(diagonal)))) == """

@@ -1,6 +1,6 @@
 import seamless { Glyph, Grid, glyph_of }
 import unicode
-import ./helpers { every_glyph }
+import ./inputs { every_glyph }
 
 // Shows each cell as the character of `known` that has its glyph, or as a dot.
 fn cells_of(text: Str) -> List<Text> {

@@ -1,5 +1,6 @@
 import seamless { Arm, Arms, Bitmap, Cell, draw }
-import ./helpers { Sizes, column_of, count_regions, row_of, side_by_side }
+import ./inputs { Sizes }
+import ./pictures { column_of, count_regions, row_of, side_by_side }
 
 fn sketch(cell: Cell, glyphs: [Arms]) -> Text {
   side_by_side(glyphs.map(arms => draw(cell, :lines(arms))))

@@ -1,5 +1,6 @@
 import seamless { Block, Cell, Glyph, Mosaic, Quadrants, draw, glyph_of }
-import ./helpers { Sizes, draw_character, every_mosaic, fill_exactly_once, side_by_side, solid_in }
+import ./inputs { Sizes, every_mosaic }
+import ./pictures { draw_character, fill_exactly_once, side_by_side, solid_in }
 
 test "parts are numbered left to right and then down" {
   mosaics: List<Mosaic> = [

@@ -1,8 +1,8 @@
 import random
 import seamless { Bitmap, Cell, Diagonal, Glyph, Grid, Shade, draw, joint, paint, repaint }
-import ./helpers {
-  Sizes, count_regions, cross_coverage, every_glyph, falling_line_coverage, is_rounded, large_cells,
-}
+import ./areas { cross_coverage, falling_line_coverage, is_rounded }
+import ./inputs { Sizes, every_glyph, large_cells }
+import ./pictures { count_regions }
 
 type Count = Int where 0 <= it <= 5
 type Offset = Int where -3 <= it <= 3

@@ -1,8 +1,7 @@
 import seamless { Bitmap, Cell, Direction, Grid, Separator, SeparatorShape, draw, paint }
-import ./helpers {
-  Sizes, area_of, clip, column_of, draw_character, is_rounded, large_cells, row_of, side_by_side,
-  square_of,
-}
+import ./areas { area_of, clip, is_rounded, square_of }
+import ./inputs { Sizes, large_cells }
+import ./pictures { column_of, draw_character, row_of, side_by_side }
 
 fn rows_of(bitmap: Bitmap) -> List<List<u8>> {
   List.filled_by(bitmap.height, y => row_of(bitmap, y))

@@ -1,5 +1,6 @@
 import seamless { Cell, Shade, draw }
-import ./helpers { Sizes, fill_exactly_once, side_by_side }
+import ./inputs { Sizes }
+import ./pictures { fill_exactly_once, side_by_side }
 
 test "shades ink a quarter, a half and three quarters of the pixels" {
   expect side_by_side(Shade.all.map(shade => draw(Cell(4, 2), :shade(shade)))) == """

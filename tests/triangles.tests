@@ -1,5 +1,7 @@
 import seamless { Cell, Triangle, draw }
-import ./helpers { Sizes, area_of, clip, draw_character, is_rounded, large_cells, square_of }
+import ./areas { area_of, clip, is_rounded, square_of }
+import ./inputs { Sizes, large_cells }
+import ./pictures { draw_character }
 
 test "◣ and ◥ in small cells" {
   lower = each('◣', '\u{e0b8}')
