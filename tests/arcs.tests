@@ -1,4 +1,5 @@
 import seamless { Arm, Arms, Bitmap, Cell, Corner, Line, draw }
+import ./areas { is_close, sampled_coverage }
 import ./inputs { Sizes }
 import ./pictures { column_of, count_regions, row_of, side_by_side }
 
@@ -76,16 +77,12 @@ test "a double arc's one-pixel strokes go around its channel" {
 fn expect_rings(bitmap: Bitmap, center_x: Int, center_y: Int, rings: [(F64, F64)]) {
   for y in 0..center_y {
     for x in 0..center_x {
-      var inside = 0
-      for sample in 0..256 {
-        dx = F64(x - center_x) + (F64(sample % 16) + 0.5) / 16.0
-        dy = F64(y - center_y) + (F64(sample / 16) + 0.5) / 16.0
-        radius = (dx * dx + dy * dy).sqrt()
-        if rings.any(ring => ring.0 <= radius < ring.1) { inside += 1 }
-      }
+      sampled = sampled_coverage(x - center_x, y - center_y, (u, v) => {
+        radius = (u * u + v * v).sqrt()
+        rings.any(ring => ring.0 <= radius < ring.1)
+      })
 
-      // Taking a slanted pixel to be one unit deep is off by up to 5%, and sampling by 3%.
-      expect (Int(bitmap.at(x, y)) - inside).abs() <= 20
+      expect is_close(bitmap.at(x, y), sampled)
     }
   }
 }

@@ -69,3 +69,18 @@ pub fn area_of(polygon: [(F64, F64)]) -> F64 {
 }
 
 pub fn is_rounded(coverage: u8, exact: F64) -> Bool { (F64(coverage) - exact).abs() < 0.501 }
+
+// A pixel's coverage by any shape, as the number of 256 evenly spread points that are inside it.
+pub fn sampled_coverage(x: Int, y: Int, is_inside: fn(F64, F64) -> Bool) -> Int {
+  var inside = 0
+  for sample in 0..256 {
+    (dx, dy) = ((F64(sample % 16) + 0.5) / 16.0, (F64(sample / 16) + 0.5) / 16.0)
+    if is_inside(F64(x) + dx, F64(y) + dy) { inside += 1 }
+  }
+
+  inside
+}
+
+// A curve takes a slanted pixel to be one unit deep, which is off by up to 5%. Sampling is off by
+// 3%.
+pub fn is_close(coverage: u8, sampled: Int) -> Bool { (Int(coverage) - sampled).abs() <= 20 }

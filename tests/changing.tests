@@ -1,13 +1,9 @@
 import random
-import seamless { Bitmap, Cell, Glyph, Grid, Rect, Span, change_cell, glyph_of, paint, repaint }
+import seamless { Bitmap, Cell, Glyph, Grid, Rect, change_cell, glyph_of, paint, repaint }
 import sim
 import tasks
-import ./inputs { Sizes }
-
-// A rectangle's first and last column, and its first and last row.
-fn rect(left: Size, right: Size, top: Size, bottom: Size) -> Rect {
-  Rect { x: Span { start: left, end: right + 1 }, y: Span { start: top, end: bottom + 1 } }
-}
+import ./inputs { Sizes, filled }
+import ./pictures { rect }
 
 fn is_all(picture: Bitmap, area: Rect, coverage: u8) -> Bool {
   every y in area.y.start..area.y.end {
@@ -100,8 +96,8 @@ test "after a zoom that changes its size, the picture is painted afresh" {
 
 test "after a zoom that keeps its size, only the cell is painted, so the caller repaints" {
   cell = Cell(8, 16)
-  var picture = paint(Cell(10, 20), Grid.of_text(("─".repeat(80) + "\n").repeat(24)))
-  var grid = Grid.of_text(("─".repeat(100) + "\n").repeat(30))
+  var picture = paint(Cell(10, 20), filled(80, 24, [glyph_of('─')]))
+  var grid = filled(100, 30, [glyph_of('─')])
   stale = picture
   expect change_cell(edit picture, cell, edit grid, 1, 1, glyph_of('█')) == rect(8, 15, 16, 31)
   expect plain_difference(stale, picture) == rect(8, 15, 16, 31)
@@ -135,7 +131,7 @@ test "a position outside the grid is refused, whatever the picture's size" {
 
 test "the last cell of a 4K screen changes" {
   cell = Cell(10, 20)
-  var grid = Grid.of_text(("─".repeat(384) + "\n").repeat(108))
+  var grid = filled(384, 108, [glyph_of('─')])
   var picture = paint(cell, grid)
   expect change_cell(edit picture, cell, edit grid, 383, 107, glyph_of('█'))
     == rect(3830, 3839, 2140, 2159)
@@ -218,7 +214,7 @@ test "a change paints only its own cell, or the nine around a diagonal, in a gri
   size = each(5, 100)
   (character, painted) = each(('─', rect(8, 11, 16, 23)), ('\u{2571}', rect(4, 15, 8, 31)))
   stale = Bitmap { width: 4 * size, height: 8 * size, pixels: List.filled(32 * size * size, u8(1)) }
-  var grid = Grid.of_text(("█".repeat(size) + "\n").repeat(size)), picture = copy stale
+  var grid = filled(size, size, [glyph_of('█')]), picture = copy stale
   expect change_cell(edit picture, Cell(4, 8), edit grid, 2, 2, glyph_of(character)) == painted
   expect plain_difference(stale, picture) == painted
 }

@@ -28,6 +28,12 @@ test cells_of {
   "│\t│\t"               => ["│.......│......."]
 }
 
+test "text fills a grid as large as a 4K screen's" {
+  grid = Grid.of_text(("─".repeat(384) + "\n").repeat(108))
+  expect (grid.columns, grid.rows) == (384, 108)
+  expect grid.get(383, 107) == glyph_of('─')
+}
+
 test "a color code takes up cells" { expect cells_of("│\u{1b}[31m│") == ["│....│"] }
 
 test "a backspace or a lone carriage return does nothing" {

@@ -1,8 +1,8 @@
-// The cells and glyphs that tests are run on.
+// The cells, glyphs and grids that tests are run on.
 
 import seamless {
-  Arm, Arms, Cell, Corner, Diagonal, Glyph, Line, Mosaic, Quadrants, Separator, SeparatorShape,
-  Shade, Triangle,
+  Arm, Arms, Cell, Corner, Diagonal, Glyph, Grid, Line, Mosaic, Quadrants, Separator,
+  SeparatorShape, Shade, Triangle,
 }
 
 // Generated sizes are kept small, since a test looks at every pixel. Strokes can be too thick to
@@ -74,4 +74,12 @@ pub fn every_glyph() -> List<Glyph> {
 pub fn every_mosaic() -> List<Mosaic> {
   List.filled_by(64, pattern => Mosaic.sextants(pattern))
     + List.filled_by(256, pattern => Mosaic.octants(pattern))
+}
+
+// A grid that's filled row by row with these glyphs, over and over. With no glyphs, it's empty.
+pub fn filled(columns: Size, rows: Size, glyphs: [Glyph?]) -> Grid {
+  var grid = Grid(columns, rows)
+  if glyphs.is_empty() { return grid }
+  for i in 0..columns * rows { grid.set(i % columns, i / columns, glyphs[i % glyphs.size]) }
+  grid
 }

@@ -1,6 +1,6 @@
 import seamless { Block, Cell, Glyph, Mosaic, Quadrants, draw, glyph_of }
 import ./inputs { Sizes, every_mosaic }
-import ./pictures { draw_character, fill_exactly_once, side_by_side, solid_in }
+import ./pictures { draw_character, fill_exactly_once, rect, side_by_side, solid_in }
 
 test "parts are numbered left to right and then down" {
   mosaics: List<Mosaic> = [
@@ -86,14 +86,15 @@ test "a mosaic with a block's shape has its pixels" (sizes: Sizes) {
 test "sextants 1, 4 and 5 at 9 by 17, and the rest" {
   cell = Cell(9, 17)
   bitmap = draw_character(cell, '\u{1fb17}')
-  expect bitmap == solid_in(cell, [(0, 3, 0, 5), (0, 3, 11, 16), (4, 8, 6, 10)])
+  expect bitmap == solid_in(cell, [rect(0, 3, 0, 5), rect(0, 3, 11, 16), rect(4, 8, 6, 10)])
   expect fill_exactly_once(bitmap, draw_character(cell, '\u{1fb24}'))
 }
 
 test "octants 1, 4, 5 and 8 at 9 by 18, and the rest" {
   cell = Cell(9, 18)
   bitmap = draw_character(cell, '\u{1cd89}')
-  expect bitmap == solid_in(cell, [(0, 3, 0, 3), (0, 3, 9, 13), (4, 8, 4, 8), (4, 8, 14, 17)])
+  expect bitmap
+    == solid_in(cell, [rect(0, 3, 0, 3), rect(0, 3, 9, 13), rect(4, 8, 4, 8), rect(4, 8, 14, 17)])
   expect fill_exactly_once(bitmap, draw_character(cell, '\u{1cd57}'))
   expect draw(cell, :mosaic(:octants(0b11_00_00_00))) == draw_character(cell, '▂')
 }

@@ -1,24 +1,11 @@
 import random
 import seamless { Bitmap, Cell, Diagonal, Glyph, Grid, Shade, draw, joint, paint, repaint }
 import ./areas { cross_coverage, falling_line_coverage, is_rounded }
-import ./inputs { Sizes, every_glyph, large_cells }
+import ./inputs { Sizes, every_glyph, filled, large_cells }
 import ./pictures { count_regions }
 
 type Count = Int where 0 <= it <= 5
 type Offset = Int where -3 <= it <= 3
-
-// The glyphs are repeated to fill the grid.
-data Screen { columns: Count, rows: Count, glyphs: List<Glyph?> }
-
-fn Screen.grid(self) -> Grid {
-  var grid = Grid(@columns, @rows)
-  if @glyphs.is_empty() { return grid }
-  for i in 0..@columns * @rows {
-    grid.set(i % @columns, i / @columns, @glyphs[i % @glyphs.size])
-  }
-
-  grid
-}
 
 // The plain version, which draws each cell by itself.
 fn plain_paint(cell: Cell, grid: Grid, first_column: Int, first_row: Int) -> Bitmap {
@@ -68,12 +55,14 @@ fn add_centered(edit picture: Bitmap, piece: Bitmap, x: Int, y: Int) {
 
 test "painting matches the plain version" (
   sizes: Sizes,
-  screen: Screen,
+  columns: Count,
+  rows: Count,
+  glyphs: List<Glyph?>,
   column: Offset,
   row: Offset,
 ) {
-  expect paint(sizes.cell(), screen.grid(), column, row)
-    == plain_paint(sizes.cell(), screen.grid(), column, row)
+  grid = filled(columns, rows, glyphs)
+  expect paint(sizes.cell(), grid, column, row) == plain_paint(sizes.cell(), grid, column, row)
 }
 
 test "painting matches the plain version at every width" {
@@ -96,10 +85,13 @@ test "a grid with every glyph shows each in its own cell" {
 
 test "repainting leaves nothing of the last picture" (
   sizes: Sizes,
-  screen: Screen,
+  columns: Count,
+  rows: Count,
+  glyphs: List<Glyph?>,
   is_resized: Bool,
 ) {
-  expected = paint(sizes.cell(), screen.grid())
+  grid = filled(columns, rows, glyphs)
+  expected = paint(sizes.cell(), grid)
   (width, height) = if is_resized {
     (expected.height, expected.width)
   } else {
@@ -107,7 +99,7 @@ test "repainting leaves nothing of the last picture" (
   }
 
   var picture = Bitmap { width, height, pixels: List.filled(width * height, u8(7)) }
-  repaint(edit picture, sizes.cell(), screen.grid())
+  repaint(edit picture, sizes.cell(), grid)
   expect picture == expected
 }
 
@@ -117,7 +109,7 @@ test "a grid with no cells makes a picture with no pixels" {
 }
 
 test "a shaded area looks like one large cell" (sizes: Sizes, shade: Shade) {
-  grid = Screen { columns: 3, rows: 4, glyphs: [Glyph.shade(shade)] }.grid()
+  grid = filled(3, 4, [Glyph.shade(shade)])
   expect paint(sizes.cell(), grid) == draw(Cell(3 * sizes.width, 4 * sizes.height), :shade(shade))
 }
 
@@ -196,12 +188,7 @@ test "a lattice of ╳ has the area that its lines cover, at every crossing" (si
 test "joints go only where both diagonals are" (sizes: Sizes) {
   kinds = [Glyph.diagonal(:rising), :diagonal(:falling), :diagonal(:cross), :shade(:light)]
   var rng = random.new(sizes.width * 100 + sizes.height)
-  grid = Screen {
-    columns: 5,
-    rows: 5,
-    glyphs: List.filled_by(25, _ => some(kinds[rng.below(4)])),
-  }.grid()
-
+  grid = filled(5, 5, List.filled_by(25, _ => some(kinds[rng.below(4)])))
   expect paint(sizes.cell(), grid) == plain_paint(sizes.cell(), grid, 0, 0)
 }
 

@@ -1,17 +1,22 @@
 // Helpers that make bitmaps, and that show or read their pixels.
 
-import seamless { Bitmap, Cell }
+import seamless { Bitmap, Cell, Rect, Span }
 
 pub fn draw_character(cell: Cell, character: Char) -> Bitmap {
   seamless.draw(cell, seamless.glyph_of(character) else panic("{character} has no glyph"))
 }
 
-// A cell that's solid in these areas and blank elsewhere. Each has its first and last column, and
-// its first and last row.
-pub fn solid_in(cell: Cell, areas: [(Int, Int, Int, Int)]) -> Bitmap {
+// A rectangle, from its first and last column, and its first and last row.
+pub fn rect(left: Size, right: Size, top: Size, bottom: Size) -> Rect {
+  Rect { x: Span { start: left, end: right + 1 }, y: Span { start: top, end: bottom + 1 } }
+}
+
+// A cell that's solid in these areas and blank elsewhere.
+pub fn solid_in(cell: Cell, areas: [Rect]) -> Bitmap {
   pixels = List.filled_by(cell.width * cell.height, i => {
     (x, y) = (i % cell.width, i / cell.width)
-    if areas.any(area => area.0 <= x <= area.1 and area.2 <= y <= area.3) { u8(255) } else { 0 }
+    is_inside = areas.any(area => area.x.start <= x < area.x.end and area.y.start <= y < area.y.end)
+    if is_inside { u8(255) } else { 0 }
   })
 
   Bitmap { width: cell.width, height: cell.height, pixels }

@@ -1,5 +1,5 @@
 import seamless { Bitmap, Cell, Direction, Grid, Separator, SeparatorShape, draw, paint }
-import ./areas { area_of, clip, is_rounded, square_of }
+import ./areas { area_of, clip, is_close, is_rounded, sampled_coverage, square_of }
 import ./inputs { Sizes, large_cells }
 import ./pictures { column_of, draw_character, row_of, side_by_side }
 
@@ -110,14 +110,8 @@ test "a cap's coverage is close to its sampled area" {
   bitmap = draw_character(cell, character)
   for y in 0..cell.height {
     for x in 1..cell.width {
-      var inside = 0
-      for sample in 0..256 {
-        (dx, dy) = ((F64(sample % 16) + 0.5) / 16.0, (F64(sample / 16) + 0.5) / 16.0)
-        if 0.0 <= depth_in_cap(cell, F64(x) + dx, F64(y) + dy) <= thickness { inside += 1 }
-      }
-
-      // An arc is allowed the same.
-      expect (Int(bitmap.at(x, y)) - inside).abs() <= 20
+      sampled = sampled_coverage(x, y, (u, v) => 0.0 <= depth_in_cap(cell, u, v) <= thickness)
+      expect is_close(bitmap.at(x, y), sampled)
     }
   }
 }

@@ -5,6 +5,7 @@
 
 import runtime
 import seamless { Cell, Grid, change_cell, glyph_of, paint }
+import ./inputs { filled }
 
 fn steps_so_far() -> Int {
   runtime.read(:test_steps) else panic("steps aren't being counted")
@@ -12,12 +13,6 @@ fn steps_so_far() -> Int {
 
 // An empty cell, and a glyph of each kind.
 const characters = " ┼╭\u{2571}\u{2572}╳█░\u{1fb00}⣿◣\u{e0b4}"
-
-fn filled(columns: Size, rows: Size, background: Char) -> Grid {
-  var grid = Grid(columns, rows)
-  for i in 0..columns * rows { grid.set(i % columns, i / columns, glyph_of(background)) }
-  grid
-}
 
 // Puts each character in each corner, the middle of each edge and the center, and takes it out
 // again. Returns the steps that each of those changes took.
@@ -47,7 +42,7 @@ fn expect_no_more_work(large: Grid, small: Grid) {
 
 // In all of these grids the changed cells have even columns and rows, so shades are drawn alike.
 test "a change takes no more steps in a wide, a tall or a 4K grid than in a small one" {
-  background = each(' ', '─', '░', '╳')
+  background = [glyph_of(each(' ', '─', '░', '╳'))]
   (columns, rows) = each((1001, 5), (5, 1001), (385, 109))
   expect_no_more_work(filled(columns, rows, background), filled(5, 5, background))
 }
@@ -55,8 +50,8 @@ test "a change takes no more steps in a wide, a tall or a 4K grid than in a smal
 // Adding a glyph to a grid's table may pause while the table grows, which is allowed. So these two
 // grids have held each of the characters before.
 test "nor in a grid that's large enough to hold hundreds of different glyphs" {
-  var small = filled(5, 5, '─')
-  var large = filled(257, 9, '─')
+  var small = filled(5, 5, [glyph_of('─')])
+  var large = filled(257, 9, [glyph_of('─')])
   for character in "{characters}─".chars {
     small.set(0, 0, glyph_of(character))
     large.set(0, 0, glyph_of(character))
