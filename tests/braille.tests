@@ -51,14 +51,14 @@ test "braille matches the plain version" (sizes: Sizes, dots: Dots) {
   expect draw(sizes.cell(), :braille(dots)) == plain_braille(sizes.cell(), dots)
 }
 
-test "so does each dot in tiny cells" {
+test "each dot matches the plain version in tiny cells" {
   cell = Cell(each(1..=5), each(1..=12))
   for dots in [1, 2, 4, 8, 16, 32, 64, 128, 255] {
     expect (dots, draw(cell, :braille(dots))) == (dots, plain_braille(cell, dots))
   }
 }
 
-test "so do all eight in large, flat and narrow cells" {
+test "all eight dots match the plain version in large, flat and narrow cells" {
   cell = each(large_cells())
   expect draw(cell, :braille(255)) == plain_braille(cell, 255)
 }

@@ -176,7 +176,7 @@ test "changing cells matches painting the whole grid" (
 
 // Generated glyphs seldom put two diagonals end to end. With the thick strokes here, the joints at
 // a cell's corners overlap.
-test "so it does among diagonals and shades" {
+test "changing cells among diagonals and shades matches painting the whole grid" {
   cell = each(Cell(1, 1), Cell(2, 5), Cell(7, 13), Cell(9, 5, 3), Cell(21, 3), Cell(9, 9, 7))
   origin = each((0, 0), (-1, 2), (Int.max_value(), Int.min_value() + 1))
   glyphs = "\u{2571}\u{2572}\u{2573}\u{2573}░┼ ".char_list().map(character => glyph_of(character))

@@ -24,17 +24,19 @@ fn expect_exact_areas(cell: Cell) {
   }
 }
 
-test "each pixel has the area that its lines cover, counted once" (sizes: Sizes) {
+test "each pixel has the area that a diagonal's lines cover, counted once" (sizes: Sizes) {
   expect_exact_areas(sizes.cell())
 }
 
-test "so it does in large, flat and narrow cells" { expect_exact_areas(each(large_cells())) }
+test "diagonals have exact areas in large, flat and narrow cells" {
+  expect_exact_areas(each(large_cells()))
+}
 
-test "so it does in large cells whose lines cross in the middle of a pixel" {
+test "diagonals have exact areas in large cells where they cross in the middle of a pixel" {
   expect_exact_areas(each(Cell(151, 171), Cell(121, 121, 99), Cell(2001, 3), Cell(11, 701, 9)))
 }
 
-test "so it does in every small cell, with every stroke" {
+test "diagonals have exact areas in every small cell, with every stroke" {
   for width in 1..=12 {
     for height in 1..=12 {
       for stroke in 1..=min(width, height) { expect_exact_areas(Cell(width, height, stroke)) }
@@ -77,7 +79,7 @@ test "both lines of ╳ add to the middle column or row of an odd cell" {
   expect shared_pixels(8, 17) == [(3, 8, 171), (4, 8, 171)]
 }
 
-test "an even cell has no such pixels" {
+test "in an even cell, each pixel of ╳ is the darker of its two lines" {
   expect shared_pixels(8, 16) == []
   expect shared_pixels(10, 20) == []
 }

@@ -54,7 +54,7 @@ test "an emoji of several code points takes two cells" {
   expect cells_of("│{emoji}{emoji}a│") == ["│.....│"]
 }
 
-test "a narrow symbol that isn't marked as an emoji takes one" {
+test "a narrow symbol that isn't marked as an emoji takes one cell" {
   expect cells_of(each("│\u{26a0}│", "│\u{26a0}\u{fe0e}│", "│1\u{20e3}│")) == ["│.│"]
 }
 

@@ -44,7 +44,7 @@ test "a mosaic matches the plain version" (sizes: Sizes, mosaic: Mosaic) {
   expect draw(sizes.cell(), :mosaic(mosaic)).pixels == plain_pixels(sizes.cell(), mosaic)
 }
 
-test "every mosaic does in tiny cells, and fills one exactly once with its complement" {
+test "in a tiny cell, each mosaic matches the plain version and fills it once with its complement" {
   cell = Cell(each(1..=3), each(1..=9))
   for mosaic in every_mosaic() {
     bitmap = draw(cell, :mosaic(mosaic))

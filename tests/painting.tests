@@ -173,7 +173,9 @@ test "diagonals end to end make one line, as thick at the corners as anywhere" (
   expect_one_line(sizes.cell())
 }
 
-test "so they do in large, flat and narrow cells" { expect_one_line(each(large_cells())) }
+test "diagonals end to end make one line in large, flat and narrow cells" {
+  expect_one_line(each(large_cells()))
+}
 
 test "a lattice of ╳ has the area that its lines cover, at every crossing" (sizes: Sizes) {
   cell = sizes.cell()

@@ -46,9 +46,11 @@ test "each pixel has the area that an arrow covers" (sizes: Sizes) {
   expect_exact_arrows(sizes.cell())
 }
 
-test "so it does in tiny cells" { expect_exact_arrows(Cell(each(1..=5), each(1..=7))) }
+test "arrows have exact areas in tiny cells" { expect_exact_arrows(Cell(each(1..=5), each(1..=7))) }
 
-test "so it does in large, flat and narrow cells" { expect_exact_arrows(each(large_cells())) }
+test "arrows have exact areas in large, flat and narrow cells" {
+  expect_exact_arrows(each(large_cells()))
+}
 
 test "caps at 2 by 6 and 4 by 4" {
   caps = "\u{e0b4}\u{e0b5}\u{e0b6}\u{e0b7}"
@@ -93,9 +95,13 @@ test "a cap's pixels follow their distance from its outline" (sizes: Sizes) {
   expect_caps_like_arcs(sizes.cell())
 }
 
-test "so they do in tiny cells" { expect_caps_like_arcs(Cell(each(1..=5), each(1..=7))) }
+test "caps follow their outlines in tiny cells" {
+  expect_caps_like_arcs(Cell(each(1..=5), each(1..=7)))
+}
 
-test "so they do in large, flat and narrow cells" { expect_caps_like_arcs(each(large_cells())) }
+test "caps follow their outlines in large, flat and narrow cells" {
+  expect_caps_like_arcs(each(large_cells()))
+}
 
 test "a thin cap has the same grays as an arc of its radius" {
   // Both curves run from 8 to 11 pixels from their centers, and the arc's is (20, 20).

@@ -46,6 +46,6 @@ test "each pixel has the area that the triangle covers, and its complement has t
   expect_exact_areas(sizes.cell(), triangle)
 }
 
-test "so it does in large, flat and narrow cells" {
+test "triangles and their complements have exact areas in large, flat and narrow cells" {
   expect_exact_areas(each(large_cells()), each(Triangle.all))
 }

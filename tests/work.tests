@@ -49,7 +49,7 @@ test "a change takes no more steps in a wide, a tall or a 4K grid than in a smal
 
 // Adding a glyph to a grid's table may pause while the table grows, which is allowed. So these two
 // grids have held each of the characters before.
-test "nor in a grid that's large enough to hold hundreds of different glyphs" {
+test "a change takes no more steps in a grid of hundreds of different glyphs than in a small one" {
   var small = filled(5, 5, [glyph_of('─')])
   var large = filled(257, 9, [glyph_of('─')])
   for character in "{characters}─".chars {
