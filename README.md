@@ -1,57 +1,69 @@
 # seamless
 
-Draws a terminal's box borders, blocks, shades, arcs, diagonals, mosaics, braille, corner triangles and Powerline separators for any cell size, so that neighboring characters connect without gaps. Ask it about each character before you ask the font.
+Borders that a terminal draws from a font often break apart when the zoom or the line spacing changes. This Stet package draws those characters itself, for any cell size, so that neighbors connect without gaps. It covers box borders, arcs, diagonals, blocks, shades, mosaics, braille, corner triangles and Powerline separators, and leaves every other character to your font.
 
-Add it to a project with `stet add PATH/TO/THIS/FOLDER local/seamless`.
+## Paint a screen and change a cell
+Add the package to your project with `stet add PATH/TO/THIS/FOLDER local/seamless`. Then save this as src/main.stet, and run it with `stet run`.
 
-```
-import local/seamless { Arms, Cell, Grid }
+```stet
+import local/seamless { Cell, Grid }
 
 fn main() {
-  cell = Cell(7, 5)  // The width and height in pixels. After a zoom, make a new one and repaint.
-
-  // One character. It's none if the font should draw it.
-  if seamless.glyph_of('╔') is some(glyph) { Console.print(seamless.draw(cell, glyph).sketch()) }
-
-  // Any mix of arms, even one that Unicode has no character for.
-  arms = Arms { left: :heavy, up: :double, right: :dashed(:light, 3) }
-  bitmap = seamless.draw(cell, :lines(arms))
-  Console.print("the left edge has coverage {bitmap.at(0, 2)}")
-
-  // A whole screen.
-  var grid = Grid.of_text("╭──╮\n│░░│\n╰──╯")
+  cell = Cell(7, 5)  // Each cell is 7 pixels wide and 5 high.
+  var grid = Grid.of_text("┌─┐\n└─┘")
   var picture = seamless.paint(cell, grid)
-  Console.print("{picture.width} by {picture.height} pixels")
 
-  // One change to it, at column 1 and row 1. It's none if there's nothing to send.
-  changed = seamless.change_cell(edit picture, cell, edit grid, 1, 1, seamless.glyph_of('█'))
+  // Put ┬ in column 1 of row 0. The answer is none if no pixel changed.
+  changed = seamless.change_cell(edit picture, cell, edit grid, 1, 0, seamless.glyph_of('┬'))
   if changed is some(area) {
     (width, height) = (area.x.end - area.x.start, area.y.end - area.y.start)
-    Console.print("send {width} by {height} pixels from ({area.x.start}, {area.y.start})")
+    Console.print("Send {width} by {height} pixels from ({area.x.start}, {area.y.start}).")
   }
+
+  Console.print(picture.sketch())
 }
 ```
-```
-.......
-..#####
-..#....
-..#.###
-..#.#..
-the left edge has coverage 255
-28 by 15 pixels
-send 7 by 5 pixels from (7, 5)
+
+It prints the part of the screen that has to be sent again, and a sketch of the picture:
+
+```text
+Send 1 by 2 pixels from (10, 3).
+.....................
+.....................
+...###############...
+...#......#......#...
+...#......#......#...
+...#.............#...
+...#.............#...
+...###############...
+.....................
+.....................
 ```
 
+The picture is a `Bitmap`. Its `pixels` has a byte for each pixel, row by row, that says how much of it is covered with ink, from 0 to 255.
+
+To see a whole sheet of samples, run the demo from this folder. It paints demo/sample.txt in cells of 9 by 18 pixels, and saves a PGM picture. Add `--text FILE` to paint your own text.
+
+    stet build demo/main.stet -o tmp/demo
+    tmp/demo 9 18 tmp/sample.pgm
+
+## The calls
 | Call | What it does |
 |-|-|
-| `Cell(width, height, stroke)` | Describes a cell of 1 to 65,535 pixels each way. `stroke` is optional, and is a light line's thickness. One that doesn't fit is thinned, and `cell.light` says what's used. |
-| `glyph_of(character)` | Returns the glyph for any of the characters below. |
-| `draw(cell, glyph, column, row)` | Returns a `Bitmap`, whose `pixels` has a byte of coverage from 0 to 255 for each pixel, row by row. |
-| `Grid(columns, rows)`, `Grid.of_text(text)` | Makes a grid of glyphs, with `get(column, row)` and `set(column, row, glyph)`. `of_text` takes plain text, so remove color codes and other escape sequences first. |
-| `paint(cell, grid, column, row)` | Returns one bitmap of the whole grid. `repaint` does the same in a bitmap that you keep. |
-| `change_cell(edit picture, cell, edit grid, column, row, glyph, first_column, first_row)` | Sets one cell of a painted grid, or empties it if `glyph` is none, and updates the picture. Returns the smallest `Rect` that holds every pixel that changed, or none if none did. Its `x` and `y` each run from `start` up to, but not including, `end`. |
-| `joint(cell, diagonal)` | Returns the piece that joins two diagonals end to end. |
+| `Cell(width, height, stroke)` | It describes a cell in pixels. `stroke` is a light line's thickness. By default, that's a tenth of the shorter side, rounded, and at least a pixel. |
+| `glyph_of(character)` | It returns the character's glyph, or none if your font should draw it. |
+| `Grid(columns, rows)`, `Grid.of_text(text)` | These make a grid of glyphs, which has `get(column, row)` and `set(column, row, glyph)`. |
+| `paint(cell, grid, column, row)` | It returns one bitmap of the whole grid. If the grid is only part of the screen, give the position of its first cell, so that shades line up. |
+| `repaint(edit picture, cell, grid, column, row)` | It does the same in a bitmap that you keep. |
+| `change_cell(edit picture, cell, edit grid, column, row, glyph, first_column, first_row)` | It sets one cell of the grid, or empties it if `glyph` is none, and updates the picture. `column` and `row` count from the grid's first cell. `first_column` and `first_row` are the position that `paint` was given. |
+| `draw(cell, glyph, column, row)` | It returns the bitmap of one glyph, at that position on the screen. |
+| `joint(cell, diagonal)` | It returns the piece that joins two diagonals end to end. |
 
+A position on the screen can be left out, and is then column 0 and row 0.
+
+`change_cell` returns the smallest `Rect` that holds every pixel that changed, or none if none did. Its `x` and `y` each run from `start` up to, but not including, `end`. A diagonal's joints come and go with it, so the rectangle can reach into the eight cells around it. A picture of the wrong size is painted afresh, and the rectangle is then all of it.
+
+## The glyphs
 | Glyph | Characters |
 |-|-|
 | `:lines(arms)`, `:arc(corner, line)`, `:diagonal(diagonal)` | U+2500 to U+257F. Powerline's U+E0B9, U+E0BB, U+E0BD and U+E0BF are diagonals too. |
@@ -62,26 +74,26 @@ send 7 by 5 pixels from (7, 5)
 | `:triangle(triangle)` | ◢ ◣ ◤ ◥, and Powerline's U+E0B8, U+E0BA, U+E0BC and U+E0BE. |
 | `:separator(Separator { shape, points, is_thin })` | U+E0B0 to U+E0B7. It's an `:arrow` or a `:cap`, and points `:left` or `:right`. |
 
-A mosaic's parts are numbered from 1, left to right and then down. Its pattern has bit n−1 set for part n, and needn't have a character. Braille's bit n−1 is dot n. Blocks, shades, mosaics and triangles have a `complement()`, as in `Mosaic.octants(0b1001).complement()`.
+You can also make glyphs that Unicode has no character for, such as `:lines(Arms { left: :heavy, up: :double, right: :dashed(:light, 3) })`. A mosaic's parts are numbered from 1, left to right and then down, and its pattern has bit n−1 set for part n. Braille's bit n−1 is dot n. Blocks, shades, mosaics and triangles have a `complement()`, as in `Mosaic.octants(0b1001).complement()`.
 
-`paint` does all that's needed for neighbors to join. If you place bitmaps yourself, as from a texture atlas, two things are up to you:
-- **Pass `draw` the cell's column and row on the screen,** or shades will have seams at odd cell sizes. Only whether they're odd matters, so a shade has four bitmaps at most.
-- **Center a `joint` on each corner where two diagonals meet end to end,** keeping the larger coverage. Without it the line narrows there.
+## Limits
+### Sizes and positions
+- A cell's width, height and stroke are each from 1 to 65,535 pixels, and 0 panics. A terminal may report 0 when it doesn't know its size in pixels, so check that with `Pixels.of`.
+- A stroke that doesn't fit the cell is thinned, and `cell.light` says what's used.
+- **A double line needs the cell's shorter side to be at least three strokes and two pixels.** Otherwise every double line is drawn light. With the default stroke, that only happens under 5 pixels. But a thick stroke can make them all light in a larger cell: a stroke of 3 needs 11 pixels, so `Cell(10, 20, 3)` has no double lines.
+- In a cell that's 1 or 2 pixels wide or high, an arc is a square corner, and a crossing line can lie along an edge.
+- A position outside a grid or a bitmap panics. So does a grid or a picture whose size overflows.
 
-To paint part of a screen, pass `paint` the position of the grid's first cell. Shades then line up, but diagonals are only joined within one grid.
-
-`Grid.of_text` gives an emoji of several code points two cells, such as a flag, a family, or U+26A0 U+FE0F. Terminals differ here, so a table that was padded by adding up each code point's width can have a border out of line. **A terminal that measures text another way should `set` the grid's cells by its own columns.**
-
-## Changing one cell
-Give `change_cell` the position that `paint` had, as `first_column` and `first_row`. Its `column` and `row` still count from the grid's first cell. A diagonal's joints come and go with it, so the rectangle can reach into the cells around it. A picture of the wrong size is painted afresh, and the rectangle is all of it.
-
-A picture doesn't say what it was painted from. **One of the right size is taken to match this grid, cell size, stroke and position, just as they are before the change.** If it doesn't, wrong pixels can stay in it. So:
-- **`repaint` after every zoom.** The picture's size may not change: 800 by 480 pixels holds 80 by 24 cells of 10 by 20, or 100 by 30 of 8 by 16. Repaint after a `grid.set`, or a change of stroke or position, too.
+### A picture has to match its grid
+A picture doesn't say what it was painted from. **`change_cell` takes one of the right size to match the grid, cell size, stroke and position, just as they are before the change.** If it doesn't, wrong pixels can stay in it.
+- **Call `repaint` after every zoom,** with a new `Cell`. The picture's size may not change: 800 by 480 pixels holds 80 by 24 cells of 10 by 20, or 100 by 30 of 8 by 16. Repaint after a `grid.set`, or a change of stroke or position, too.
+- **Give `change_cell` the position that `paint` had.** Leaving it out can put a seam in a shade.
 - **Keep a separate grid for each picture.** Once a grid has changed, any other picture of it no longer matches.
 
 To double buffer, make each change to both pairs, and swap each grid along with its picture:
 
-```
+```stet
+cell = Cell(10, 20)
 var front_grid = Grid.of_text("╭──╮\n╰──╯")
 var back_grid = copy front_grid
 var front = seamless.paint(cell, front_grid), back = seamless.paint(cell, back_grid)
@@ -95,74 +107,53 @@ swap(edit front_grid, edit back_grid)
 _ = seamless.change_cell(edit back, cell, edit back_grid, 1, 0, glyph)
 ```
 
-## Demo
-This paints demo/sample.txt in cells of 9 by 18 pixels, as a PGM picture. Add `--text FILE` to paint your own text.
+### Text
+- `Grid.of_text` takes plain text, so remove escape sequences first. A color code would take up cells, and push what's after it to the right.
+- It gives an emoji of several code points two cells, such as a flag, a family, or U+26A0 U+FE0F. Terminals differ here, so a table that was padded by adding up each code point's width can have a border out of line. **A terminal that measures text another way should `set` the grid's cells by its own columns.**
 
-    stet build demo/main.stet -o tmp/demo
-    tmp/demo 9 18 tmp/sample.pgm
+### Painting in pieces
+`paint` only joins diagonals within one grid. If you paint a row at a time, they narrow at each row's edge, unless you add the joints. If you place each bitmap yourself, as from a texture atlas, two things are up to you:
+- **Pass `draw` the cell's column and row on the screen,** or shades will have seams at odd cell sizes. Only whether they're odd matters, so a shade has four bitmaps at most.
+- **Center a `joint` on each corner where two diagonals meet end to end,** and keep the larger coverage at each pixel.
 
-bench/main.stet times the package. With cells of 10 by 20, we measured about 0.1 µs to draw a border or a block and 0.6 ms to paint a 4K screen that's full of them, on one core. Changing a cell took about 0.5 µs in a small grid or a large one, and about 20 µs at worst, among crossed diagonals.
+### Speed
+bench/main.stet times the package. With cells of 10 by 20, we measured about 0.1 µs to draw a border or a block, and 0.6 ms to repaint a 4K screen that's full of them, on one core. Changing a cell took about 0.5 µs in a small grid or a large one, and up to about 20 µs among crossed diagonals.
 
-## What's proved
-These hold at every cell size and stroke. Most are stated in proved.stet and proved/.
+A grid keeps a table of every glyph that it has held. After thousands of different glyphs, a rare change pauses while that table grows.
 
-The rules on shapes are about the bitmap that `draw` returns for a glyph. That each character gets the right glyph is only tested. In a painted grid, the joint between two diagonals also puts a little ink in the two cells beside it, whatever they hold.
+## What's proved and what's only tested
+A proved rule holds at every cell size and stroke, unless it says otherwise. A tested one has only been checked on chosen and generated inputs. `stet prove` checks the proofs, most of which are in proved/, and `stet test --scripts` runs the tests. NOTES.md has the finer rules of each shape.
 
-**Borders**
-- Matching arms meet at identical pixels, side by side or one above the other, whether they're solid, dashed or part of an arc. That's for cells of at least 3 by 3. In a smaller one, each arm still has all of its pixels on its edge, but a crossing line may lie along that edge too.
-- Every arm has at least one solid pixel on its edge.
-- A junction has no holes. Without dashes, each arm is solid from its edge to the far side of the junction, apart from the channels of double arms, and there's no other ink.
-- Those channels are blank, and meet in the middle of the cell. A single arm only closes one at the end of a lone double arm (╡), or where a single line crosses a double one (╫).
-- Dashes only take ink from their own arms, and never from a junction. A straight dashed line has no junction, so it may have a gap in the middle. Where the gaps fall is only tested.
-- If a cell is too small either way to separate double lines, every border and arc is drawn just as if each double arm were light. In any other cell, a double arm reaches its edge as two separate strokes. With the default stroke, that's every cell of at least 5 by 5.
-- By default, a light line is a tenth of the cell's shorter side, rounded. A heavy one is twice a light one, plus a pixel if the light one is odd. Both are thinned to fit.
+### Painting and changing
+These are proved:
+- A new grid is empty, and `get` returns the last glyph that was `set` in a cell.
+- Each painted cell is the bitmap that `draw` returns for its glyph and position, or is blank if it has none. The only other ink is a `joint` where two diagonals meet end to end, which also reaches into the two cells beside them.
+- `change_cell` changes just that cell of the grid, even if no pixel changes. A picture that matched the grid, or had the wrong size, ends up just as `paint` would make it.
+- In a picture of the right size, the rectangle is the smallest that holds every changed pixel, and at most nine cells are painted. In any other, it's the whole picture.
 
-**Arcs,** in cells of at least 3 by 3
-- An arc has straight tails. The four arcs share the largest radius that leaves each a straight pixel at the cell's edges.
-- A pixel whose center is on a curved stroke is at least half inked, unless it's in a double arc's channel. The exact grays are only tested.
-- A pixel that's a pixel or more from the curve is blank. Beside a double arc's one-pixel strokes, it may be up to a quarter inked.
-- A double arc's channel is open: each pixel that the circle down its middle touches is blank.
+These are only tested:
+- The rest of a change's work doesn't grow with the grid. The test counts steps, so the machine's speed doesn't affect it.
+- A change paints only its own cell, or the nine around an old or a new diagonal.
+- `Grid.of_text` lays text out as described, and borders line up around any character.
 
-**Blocks and shades**
-- A block covers its share of the cell, to the nearest pixel. But a thin bar and its complement each keep at least one pixel, if the cell has two to share.
-- A block or a shade and its `complement()` fill a cell exactly once.
-- Shades have no seams, since each pixel depends only on its position on the screen. No other glyph depends on where it is.
+### Shapes
+The proofs are about the bitmap that `draw` returns for a glyph. That each character gets the right glyph is only tested, against Unicode's names, or against lists of our own for octants and Powerline.
 
-**Mosaics and braille**
-- A mosaic is solid in the parts that its pattern has, and blank in the others. Its columns are cut where ▌ is. Sextants' rows are cut at the nearest pixel to each third, and octants' where 🮂, ▀ and ▂ are.
-- A mosaic and its `complement()` fill a cell exactly once. A pattern with the same shape as a block character has the same pixels.
-- Braille is blank apart from its dots. Each is a solid square at the middle of its octant part. Its side is half the smallest width or height of any part that has pixels, rounded up.
-- In cells of at least 4 by 8, no two dots touch, even across cells.
+| Shape | Proved | Only tested |
+|-|-|-|
+| Borders | Light and heavy lines have the right thickness, and every arm has ink on its edge. In cells of at least 3 by 3, matching arms meet at identical pixels, whether they're solid, dashed or part of an arc. A junction has no holes and no stray ink. Its channels are open, except where a single arm closes one, as in ╡ and ╫. | A junction has the right number of connected pieces. |
+| Double lines | They reach the edge as two separate strokes, or else are all drawn light, by the limit above. | |
+| Dashes | They only take ink from their own arms, and never from a junction. A straight dashed line has no junction. | Their number, size and rhythm are right. |
+| Arcs | In cells of at least 3 by 3, an arc has straight tails and the largest radius that fits. A pixel whose center is on a stroke is at least half inked, outside a double arc's channel, and that channel is open. A pixel that's a pixel or more from the curve is blank, or up to a quarter inked beside a double arc's one-pixel strokes. | Their grays are right, and their strokes are unbroken. |
+| Diagonals | Nothing is proved of their shapes. | Each pixel has the area that its lines cover, and diagonals join without a gap. |
+| Blocks | Each covers its share of the cell to the nearest pixel, though a thin bar and its complement each keep a pixel if there are two. A block and its complement fill a cell exactly once. | |
+| Shades | Each pixel depends only on its position on the screen, so there are no seams. No other glyph depends on where it is. A shade and its complement fill a cell exactly once. | |
+| Mosaics | Each is solid in just its own parts, and fills a cell exactly once with its complement. One with a block's shape has that block's pixels. | |
+| Braille | It has just its own dots, each of the right size and in its place. In cells of at least 4 by 8, no two dots touch, even across cells. | |
+| Triangles | Each is solid in the pixels that are wholly inside it, and blank in those wholly outside. With its complement, it adds up to 255 at every pixel. | The grays along the slanted side are right. |
+| Separators | A solid one has a whole solid column beside its segment. Left and right are exact mirror images, and each is the same upside down. | The rest of their shapes are right. |
 
-**Triangles and separators**
-- The coverages of a triangle and its `complement()` add up to 255 at every pixel.
-- A triangle is solid in each pixel that's wholly inside it, and blank in each that's wholly outside. The grays along its slanted side are only tested.
-- A solid arrow or cap has a whole solid column beside its segment.
-- A separator that points left is the exact mirror image of the one that points right, and each is the same upside down. The rest of its shape is only tested.
+### Crashes
+It's proved that `Cell`, `draw` and `joint` never panic for sizes and strokes of 1 to 65,535, short of running out of memory. Nor do `paint` and `repaint`, for a picture of up to 2^48 pixels in area and along each side. Nor does `change_cell`, for such a picture and a position in the grid, apart from one step that's only tested: adding a new glyph to the grid's table.
 
-**Grids and painting**
-- A new grid is empty. `get` returns the last glyph that was `set` in that cell.
-- Each cell of what `paint` or `repaint` makes is the bitmap that `draw` returns for its glyph and position, or blank if it has none. The only other ink is a `joint`, centered on each corner where two diagonals meet end to end. The shapes of diagonals and joints are only tested, so it isn't proved that diagonals join without a gap.
-
-**Changing one cell**
-- `change_cell` puts the glyph in that cell of the grid, and leaves the other cells alone.
-- If the picture matches the grid just before the change, with the same `Cell` and position, it ends up just as `paint` makes the changed grid. So does a picture of the wrong size, and the rectangle is then all of it.
-- In any picture of the right size, the rectangle is the smallest that holds every pixel that changed. If none did, there's no rectangle.
-- In a picture of the right size, at most nine cells are painted, however large the grid is. That the rest of the work doesn't grow with the grid is only tested.
-
-**Crashes**
-- For sizes and strokes of 1 to 65,535, `Cell`, `draw` and `joint` never panic, short of running out of memory. Nor do `paint` and `repaint`, for a picture of up to 2^48 pixels in area and along each side.
-- Nor does `change_cell`, for such a picture and a position in the grid. One step of it is only tested: adding a new glyph to the grid's table of those it has held.
-
-## What's only tested
-- That a junction's ink and channels make the right number of connected pieces, by a flood fill of all 256 mixes of solid arms. The same for arcs, in cells of up to about 300 pixels, which shows that their strokes are unbroken.
-- The number, size and rhythm of dashes.
-- The grays of arcs, and the shapes of diagonals and their joints. Coverage is compared with areas that are worked out another way. For ╳ that's the area that at least one of its lines covers, by itself and in a lattice.
-- The grays of triangles, including who gets a pixel that's cut in half, and the shapes of arrows and caps. Triangles and arrows are compared with clipped polygons, and caps with arcs and sampled areas.
-- That `glyph_of` never panics, by trying every character.
-- Which glyph each character has, against Unicode's names (or for octants and Powerline, lists of their own), and that the characters which should be complements are.
-- That `change_cell` refuses a position outside the grid, and paints only its own cell, or the nine around a diagonal.
-- That a change is no more work in a large grid than in a small one. tests/work.tests counts the steps that each change takes, in grids from 5 by 5 to a 4K screen's, so the machine's speed and load don't affect it.
-- How `Grid.of_text` lays out text, including that borders line up around any character, and that an emoji of several code points takes two cells. Nothing is proved of it, or of whether making and filling a grid can panic.
-
-A position outside a grid or a bitmap is checked at run time, and panics. So does a grid or a picture whose size overflows, and a cell size or a stroke of 0. A terminal may report 0 when it doesn't know its size in pixels, so check that with `Pixels.of`.
+It's only tested that `glyph_of` never panics, by trying every character, and that a position outside a grid or a bitmap is refused. Nothing is proved about whether making and filling a grid can panic.
