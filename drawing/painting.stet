@@ -5,7 +5,6 @@
 
 part changing, changing_proofs, painting_proofs
 
-import hint
 import ./bitmap { Bitmap, Rect, Span, blank, darken }
 import ./cell { Cell, Pixels }
 import ./diagonals { Diagonal, joint }
@@ -35,9 +34,6 @@ fn Tiles.add(edit self, cell: Cell, grid: Grid, number: u32, phase: Size) -> Siz
   claim never panics
   claim @is_valid(cell, grid) and (old @pixels).is_prefix_of(@pixels)
   claim has_tile(@pixels, result, cell, grid.palette[number], phase)
-
-  // This is rarely called, and slows the loops of `copy_tiles` if it's inlined there.
-  hint.no_inline()
 
   start = @pixels.size
   entry = grid.palette[number]
@@ -119,7 +115,11 @@ fn copy_row(edit out: [u8], tiles: [u8], starts: [Size], cell: Cell) {
   for y in 0..cell.height {
     edit rest = out[y * line_size..]
     source = tiles[y * cell.width..]
-    if cell.width > longest_copy or rest.size < line_size + longest_copy {
+
+    // The first two cases are apart so that wide cells get a loop of their own, which is faster.
+    if cell.width > longest_copy {
+      copy_line(edit rest, source, starts, cell.width, cell.width)
+    } else if rest.size < line_size + longest_copy {
       copy_line(edit rest, source, starts, cell.width, cell.width)
     } else if cell.width > longest_copy / 2 {
       copy_line(edit rest, source, starts, cell.width, longest_copy)
